@@ -1,0 +1,95 @@
+// How one trial cuts the recording into arrivals, and how long it pauses before each.
+
+// The arrivals of a trial with many of them. One with few has an eighth as many.
+pub type ArrivalCount = Int where it >= 16, "must be at least 16"
+
+pub type Pause =
+  | no_pause
+  | settle(Duration)  // Lets startup finish.
+  | gap(Duration)
+  | stall(wind_down: Duration, watch: Duration)
+
+pub data Arrival { pause: Pause, end: Size }
+
+// What the measured part of a trial pauses for.
+pub type Rhythm = gapless | gaps(Duration) | one_stall(wind_down: Duration, watch: Duration)
+
+// A plan opens with two arrivals that count as startup. The first is long enough to hold a header,
+// which may set off more initialization. The second is one byte, and once the program has taken
+// that, it's known to be back in its loop.
+pub const opening_arrivals = 2
+const max_header_bytes = 4096
+
+pub type Plan { pub readonly size: Size, pub readonly arrivals: List<Arrival> }
+  claim @arrivals.size > opening_arrivals
+  claim @arrivals[0].end > 0 and @arrivals[@arrivals.size - 1].end == @size
+  claim every i in 1..@arrivals.size { @arrivals[i - 1].end < @arrivals[i].end }
+  claim every arrival in @arrivals { arrival.end <= @size }
+
+// Each arrival needs a byte.
+pub fn smallest_recording(count: Int) -> Int { count + opening_arrivals }
+
+// Returns how many bytes count as startup, when no trial has more than `most` measured arrivals.
+pub fn opening_bytes(size: Size, most: ArrivalCount) -> Size {
+  require size >= smallest_recording(most)
+  claim opening_arrivals <= result <= size - most
+
+  min(size / smallest_recording(most), max_header_bytes) + 1
+}
+
+// Plans the opening, and then cuts the rest into `count` arrivals that are as even as can be.
+pub fn Plan.new(size: Size, opening: Size, settle: Duration, count: Size, rhythm: Rhythm) -> Plan {
+  require opening >= opening_arrivals and 2 <= count <= size - opening
+  claim result.size == size and result.arrivals.size == opening_arrivals + count
+
+  var arrivals: List<Arrival> = [
+    Arrival { pause: :no_pause, end: opening - 1 },
+    Arrival { pause: :no_pause, end: opening },
+  ]
+  var end = opening
+  for index in 0..count {
+    invariant arrivals.size == opening_arrivals + index and arrivals[0].end > 0
+    invariant arrivals[arrivals.size - 1].end == end and size - end >= count - index
+    invariant if index == count { end == size }
+    invariant every i in 1..arrivals.size { arrivals[i - 1].end < arrivals[i].end }
+    invariant every arrival in arrivals { arrival.end <= size }
+
+    end += (size - end) / (count - index)
+    pause: Pause = if index == 0 { :settle(settle) } else { rhythm.pause_before(index, count) }
+    arrivals.push(Arrival { pause, end })
+  }
+
+  Plan { size, arrivals }
+}
+
+// The stall is in the middle, since a program that knows its input's length stops waiting at the
+// end.
+fn Rhythm.pause_before(self, index: Size, count: Size) -> Pause {
+  match self {
+    :gapless => :no_pause
+    :gaps(length) => :gap(length)
+    :one_stall(wind_down, watch) if index == count / 2 => :stall(wind_down, watch)
+    :one_stall(_, _) => :no_pause
+  }
+}
+
+test "the opening is followed by even arrivals, with a gap between each two" {
+  expect Plan.new(20, 3, 1s, 3, :gaps(5ms)).arrivals == [
+    Arrival { pause: :no_pause, end: 2 },
+    Arrival { pause: :no_pause, end: 3 },
+    Arrival { pause: :settle(1s), end: 8 },
+    Arrival { pause: :gap(5ms), end: 14 },
+    Arrival { pause: :gap(5ms), end: 20 },
+  ]
+}
+
+test "a stall comes once, in the middle" {
+  pauses = Plan.new(100, 2, 1s, 4, :one_stall(2s, 3s)).arrivals.map(arrival => arrival.pause)
+  expect pauses[opening_arrivals..] == [:settle(1s), :no_pause, :stall(2s, 3s), :no_pause]
+}
+
+test "the opening is a small part of the recording" {
+  expect opening_bytes(66, 64) == 2
+  expect opening_bytes(6600, 64) == 101
+  expect opening_bytes(1 << 40, 64) == 4097
+}
