@@ -1,0 +1,114 @@
+// Reads the counters of every thread below a process, from /proc.
+import error
+import io
+import system
+import unix
+import ./usage { Reading, Usage }
+
+// Fails unless the kernel has the two optional files that sampling relies on. Without this check,
+// their absence would look like threads that had exited.
+pub fn check_support() {
+  me = Process.pid()
+  for file in ["schedstat", "children"] {
+    if not io.exists("/proc/{me}/task/{me}/{file}") {
+      fail error.other("this kernel has no /proc/PID/task/TID/{file}, which sampling needs")
+    }
+  }
+}
+
+// Returns none if the process is gone.
+pub fn parent_of(process: Int) -> Int? {
+  status = try read_thread_file(process, process, "status")
+  number_field(status, "PPid") else fail unreadable(process)
+}
+
+// Reads the threads of all the descendants of `root`, but not its own. Parents come before their
+// children, and a process's threads are in the order of their IDs.
+pub fn read_descendants(root: Int) -> List<Reading> {
+  var readings = List<Reading>(), processes: List<Int> = [root], next = 0
+  while next < processes.size {
+    process = processes[next]
+    next += 1
+
+    var process_name = ""
+    for thread in threads_of(process) {
+      for child in children_of(process, thread) { processes.push_unique(child) }
+      if process == root { continue }
+
+      var reading = read_thread(process, thread) else continue
+      if thread == process {
+        process_name = reading.name
+      } else {
+        reading.name = "{process_name}/{reading.name}"
+      }
+
+      readings.push(reading)
+    }
+  }
+
+  readings
+}
+
+// The main thread comes first, even if IDs have wrapped around.
+fn threads_of(process: Int) -> List<Int> {
+  names = io.list_names("/proc/{process}/task") catch e {
+    if io.exists("/proc/{process}/task") { fail e }
+    return []
+  }
+
+  names.filter_map(name => name.to_int()).sorted_by(thread => (thread != process, thread))
+}
+
+fn children_of(process: Int, thread: Int) -> List<Int> {
+  children = read_thread_file(process, thread, "children") else return []
+  children.words().map(word => word.to_int() else fail unreadable(thread))
+}
+
+fn read_thread(process: Int, thread: Int) -> Reading? {
+  status = try read_thread_file(process, thread, "status")
+  schedstat = try read_thread_file(process, thread, "schedstat")
+  parse_thread(thread, status, schedstat) else fail unreadable(thread)
+}
+
+// Returns none if the thread is gone. The error for that depends on how far the read had got.
+fn read_thread_file(process: Int, thread: Int, file: Str) -> List<u8>? {
+  io.read("/proc/{process}/task/{thread}/{file}") catch e {
+    if e.reason is not :missing and io.exists("/proc/{process}/task/{thread}") { fail e }
+    return none
+  }
+}
+
+fn unreadable(thread: Int) -> error.Error {
+  error.other("/proc describes thread {thread} in an unknown format")
+}
+
+fn parse_thread(id: Int, status: [u8], schedstat: [u8]) -> Reading? {
+  state = try field(status, "State")
+  Reading {
+    id,
+    name: (try field(status, "Name")).utf8_lossy(),
+    usage: Usage {
+      cpu_ns: try Size.of(try (try schedstat.words().first()).to_int()),
+      sleeps: try number_field(status, "voluntary_ctxt_switches"),
+      preemptions: try number_field(status, "nonvoluntary_ctxt_switches"),
+    },
+    is_alive: not (state.starts_with("Z") or state.starts_with("X")),
+  }
+}
+
+// The kernel escapes line breaks in a thread's name, so a name can't pose as another field.
+fn field(status: [u8], name: Str) -> [u8]? {
+  from status
+
+  for line in status.split('\n') {
+    if line.strip_prefix(name) is some(rest) and rest.strip_prefix(":\t") is some(value) {
+      return value
+    }
+  }
+
+  none
+}
+
+fn number_field(status: [u8], name: Str) -> Size? {
+  Size.of(try (try field(status, name)).to_int())
+}
