@@ -1,0 +1,124 @@
+// A helper with one thread, on simulated time, whose true costs are known.
+import ./subject { Outcome, Subject }
+import ./usage { Reading, Usage }
+
+// What it does when it has run out of work.
+pub type Habit = block | poll(period: Duration, cost: Duration) | spin(longest: Duration)
+
+pub data Traits {
+  habit: Habit = :block,
+  startup: Duration = 0s,
+  per_byte: Duration = 0s,
+  per_read: Duration = 0s,
+  reads_ahead: Bool = false,  // It empties the pipe into its own buffer even while it's busy.
+  pipe_size: Size = 4096,
+  quits_after: Size? = none,  // This many bytes.
+  ignores_end: Bool = false,
+}
+
+pub type FakeHelper {
+  traits: Traits,
+  pub received: List<List<u8>> = [],  // What each copy has read.
+  copy_state: State? = none,
+}
+
+type State {
+  now: MonotonicTime,
+  backlog: Duration,
+  pipe: List<u8> = [],
+  has_input_ended: Bool = false,
+  idle_for: Duration = 0s,
+  cpu: Duration = 0s,
+  sleeps: Size = 0,
+  has_exited: Bool = false,
+}
+
+pub fn FakeHelper.new(traits: Traits) -> FakeHelper { FakeHelper { traits } }
+
+// Plays what the helper has done since it was last looked at.
+fn FakeHelper.catch_up(edit self) {
+  edit state = @copy_state else panic("it hasn't started")
+  edit received = @received[@received.size - 1]
+  now = Clock.monotonic()
+  while not state.has_exited {
+    if not state.pipe.is_empty() and (state.backlog == 0s or @traits.reads_ahead) {
+      state.backlog += @traits.per_read + @traits.per_byte * state.pipe.size
+      state.idle_for = 0s
+      received.append(replace(edit state.pipe, []))
+    }
+
+    has_had_enough = @traits.quits_after is some(most) and received.size >= most
+    if state.backlog == 0s and (has_had_enough or (state.has_input_ended and not @traits.ignores_end)) {
+      state.has_exited = true
+    } else if state.now == now {
+      return
+    } else if state.backlog > 0s {
+      work = min(state.backlog, now - state.now)
+      state.cpu += work
+      state.backlog -= work
+      state.now += work
+    } else {
+      state.idle(@traits.habit, now - state.now)
+    }
+  }
+}
+
+fn State.idle(edit self, habit: Habit, time: Duration) {
+  from = @idle_for
+  to = from + time
+  match habit {
+    :block => if from == 0s { @sleeps += 1 }
+    :poll(period, cost) => {
+      polls = to / period - from / period
+      @sleeps += polls + if from == 0s { 1 } else { 0 }
+      @cpu += cost * polls
+    }
+    :spin(longest) => {
+      @cpu += min(to, longest) - min(from, longest)
+      if from <= longest < to { @sleeps += 1 }
+    }
+  }
+
+  @idle_for = to
+  @now += time
+}
+
+fn FakeHelper.state(edit self) -> State {
+  @catch_up()
+  @copy_state else panic("it hasn't started")
+}
+
+pub FakeHelper is Subject {
+  fn start(edit self) -> Subject.start {
+    @copy_state = State { now: Clock.monotonic(), backlog: @traits.startup }
+    @received.push([])
+    :started
+  }
+
+  fn write(edit self, bytes: [u8]) -> Size {
+    accepted = bytes.first_items(@traits.pipe_size - @state().pipe.size)
+    if edit @copy_state is some(state) { state.pipe.extend(accepted) }
+    accepted.size
+  }
+
+  fn is_drained(edit self) -> Bool { @state().pipe.is_empty() }
+
+  fn end_input(edit self) {
+    @catch_up()
+    if edit @copy_state is some(state) { state.has_input_ended = true }
+  }
+
+  fn has_exited(edit self) -> Bool { @state().has_exited }
+
+  fn read_threads(edit self) -> Subject.read_threads {
+    state = @state()
+    if state.has_exited { return :ok([]) }
+
+    usage = Usage { cpu_ns: state.cpu.micros() * 1000, sleeps: state.sleeps }
+    :ok([Reading { id: 100 + @received.size, name: "helper", usage }])
+  }
+
+  fn finish(edit self) -> Subject.finish {
+    :ok(Outcome { ending: :exited(0), cpu_ns: @state().cpu.micros() * 1000 })
+  }
+}

@@ -1,0 +1,198 @@
+// Runs the program once, feeding it the recording as a plan says.
+//
+// A pause starts only when the program has emptied the pipe. So a slow program gets the same
+// separate arrivals as a quick one, and no pause is spent on input that's waiting in the pipe.
+import tasks
+import ./ledger { Ledger, Phase, Spent }
+import ./plan { Pause, Plan, opening_arrivals }
+import ./subject { Ending, Outcome, Subject }
+
+// Identifies a thread from one trial to the next. `number` tells apart those with the same name.
+pub data Label { name: Text, number: Size = 1 }
+
+pub data Times {
+  settle: Duration = 0s,
+  run: Duration = 0s,  // From the end of startup to the exit, including the two below.
+  gaps: Duration = 0s,
+  watch: Duration = 0s,
+}
+
+pub data Trial {
+  arrivals: Size,  // After startup.
+  times: Times,
+  threads: Map<Label, Spent>,  // Those that lasted until the last arrival, and through any watch.
+  watch_cpu_ns: Size,          // For all threads, whether or not they lasted.
+  outcome: Outcome,
+}
+
+pub type TrialError =
+  | left_early(Ending)
+  | stopped_reading(patience: Duration)
+  | did_not_exit(patience: Duration)
+
+// The pipe is checked this often at first, so that a gapless trial leaves a program that spins
+// between arrivals almost no time to do so.
+const shortest_nap = 20us
+const longest_nap = 1ms
+
+type Recorder {
+  ledger: Ledger,
+  times: Times,
+  run_started: MonotonicTime,
+  watch_sample: Size? = none,  // The sample with which the watch began.
+}
+
+pub fn run(recording: [u8], plan: Plan, patience: Duration) -> Trial {
+  require recording.size == plan.size
+
+  // Each write carries on from where the last one stopped, and together they're the recording.
+  claim before Subject.write(bytes) {
+    recording[Subject.write.calls.sum(call => call.result else 0)..].starts_with(bytes)
+  }
+
+  claim if succeeds {
+    Subject.write.calls.sum(call => call.result else 0) == recording.size
+  }
+
+  // Time is only charged as idle while the pipe is open, and has been seen empty since the last
+  // write.
+  claim before Ledger.record(_, phase, _) {
+    if phase.is_idle {
+      not Subject.end_input called
+        and after Subject.write(_) returned _ { Subject.is_drained returned true }
+    }
+  }
+
+  start()
+  var recorder = Recorder { ledger: Ledger(), times: Times {}, run_started: Clock.monotonic() }
+  var sent: Size = 0, last_arrival_sample: Size = 0
+  for index, arrival in plan.arrivals {
+    invariant sent == Subject.write.calls.sum(call => call.result else 0)
+    invariant sent == if index == 0 { 0 } else { plan.arrivals[index - 1].end }
+
+    recorder.pause(arrival.pause)
+    if index == plan.arrivals.size - 1 {
+      recorder.sample(:working)
+      last_arrival_sample = recorder.ledger.samples
+    }
+
+    while sent < arrival.end {
+      invariant sent == Subject.write.calls.sum(call => call.result else 0) and sent <= arrival.end
+
+      written = Subject.write(recording[sent..arrival.end])
+      sent += written
+      wait_until_drained(patience)
+    }
+  }
+
+  Subject.end_input()
+  recorder.sample_until_exit(patience)
+  Trial {
+    arrivals: plan.arrivals.size - opening_arrivals,
+    times: Times { ..recorder.times, run: Clock.monotonic() - recorder.run_started },
+    threads: recorder.threads_lasting_until(last_arrival_sample),
+    watch_cpu_ns: recorder.ledger.accounts.sum(account => account.spent.run.watch().cpu_ns),
+    outcome: finish(),
+  }
+}
+
+fn Recorder.pause(edit self, pause: Pause) {
+  // The stretch in which input was queued is closed before any idle one begins.
+  claim before Ledger.record(_, phase, _) {
+    if phase.is_idle { Ledger.record(phase: :working) called }
+  }
+
+  match pause {
+    :no_pause => {}
+    :settle(length) => {
+      @sample(:startup)
+      @times.settle = @rest(length, :startup)
+      @run_started = Clock.monotonic()
+    }
+    :gap(length) => {
+      @sample(:working)
+      @times.gaps += @rest(length, :gap)
+    }
+    :stall(wind_down, watch) => {
+      @sample(:working)
+      @times.gaps += @rest(wind_down, :gap)
+      @watch_sample = @ledger.samples
+      @times.watch += @rest(watch / 2, :early_watch)
+      @times.watch += @rest(watch / 2, :late_watch)
+    }
+  }
+}
+
+// Sleeps, charges what the threads used meanwhile to `phase`, and returns how long it really took.
+fn Recorder.rest(edit self, length: Duration, phase: Phase) -> Duration {
+  began = Clock.monotonic()
+  sleep(length)
+  @sample(phase)
+  Clock.monotonic() - began
+}
+
+fn Recorder.sample(edit self, phase: Phase) {
+  match Subject.read_threads() {
+    :ok(readings) => @ledger.record(phase, readings)
+    :failed(e) => fail e
+    :timed_out | :canceled | :malformed => fail NoAnswer {}
+  }
+}
+
+// A thread's counters vanish with it, so they're read often while it works off any backlog.
+fn Recorder.sample_until_exit(edit self, patience: Duration) {
+  deadline = Clock.monotonic() + patience
+  loop {
+    @sample(:working)
+    if Subject.has_exited() { return }
+    if Clock.monotonic() > deadline { fail TrialError.did_not_exit(patience) }
+    sleep(longest_nap)
+  }
+}
+
+fn Recorder.threads_lasting_until(self, last: Size) -> Map<Label, Spent> {
+  var threads = Map<Label, Spent>(), namesakes = Map<Text, Size>()
+  for account in @ledger.accounts {
+    if not account.lived_through(@watch_sample else last, last) { continue }
+
+    edit number = namesakes.get_or_insert(account.name, 0)
+    number += 1
+    threads[Label { name: account.name, number }] = account.spent
+  }
+
+  threads
+}
+
+fn wait_until_drained(patience: Duration) {
+  began = Clock.monotonic()
+  loop {
+    // This is asked first, since a program may take its last byte and exit between the two.
+    has_exited = Subject.has_exited()
+    if Subject.is_drained() { return }
+    if has_exited { fail TrialError.left_early(finish().ending) }
+
+    waited = Clock.monotonic() - began
+    if waited > patience { fail TrialError.stopped_reading(patience) }
+    sleep((waited / 20).clamp(shortest_nap, longest_nap))
+  }
+}
+
+fn sleep(length: Duration) {
+  if tasks.sleep(length) is not :woke { fail NoAnswer {} }
+}
+
+fn start() {
+  match Subject.start() {
+    :started => {}
+    :failed(e) => fail e
+    :timed_out | :canceled | :malformed => fail NoAnswer {}
+  }
+}
+
+fn finish() -> Outcome {
+  match Subject.finish() {
+    :ok(outcome) => outcome
+    :failed(e) => fail e
+    :timed_out | :canceled | :malformed => fail NoAnswer {}
+  }
+}
