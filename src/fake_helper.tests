@@ -48,7 +48,8 @@ fn FakeHelper.catch_up(edit self) {
     }
 
     has_had_enough = @traits.quits_after is some(most) and received.size >= most
-    if state.backlog == 0s and (has_had_enough or (state.has_input_ended and not @traits.ignores_end)) {
+    if state.backlog == 0s
+        and (has_had_enough or (state.has_input_ended and not @traits.ignores_end)) {
       state.has_exited = true
     } else if state.now == now {
       return

@@ -1,5 +1,4 @@
 // The program that is being studied, and the pipe to its standard input.
-import error
 import ./usage { Reading }
 
 pub type Ending = exited(code: Int) | killed(signal: Int)
@@ -18,7 +17,7 @@ pub data Outcome { ending: Ending, cpu_ns: Size }
 
 pub port Subject {
   // Starts a new copy of the program on an empty pipe. The other operations are about that copy.
-  start() within forever -> started | failed(error.Error)
+  start() within forever -> started | failed(Text)
 
   // Writes as much as there's room for, and returns how much that was.
   write(bytes: [u8]) -> Size
@@ -28,8 +27,8 @@ pub port Subject {
   is_drained() -> Bool
   end_input()
   has_exited() -> Bool
-  read_threads() within forever -> ok(List<Reading>) | failed(error.Error)
+  read_threads() within forever -> ok(List<Reading>) | failed(Text)
 
   // Waits for the program to exit.
-  finish() within forever -> ok(Outcome) | failed(error.Error)
+  finish() within forever -> ok(Outcome) | failed(Text)
 }

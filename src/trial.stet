@@ -29,6 +29,7 @@ pub type TrialError =
   | left_early(Ending)
   | stopped_reading(patience: Duration)
   | did_not_exit(patience: Duration)
+  | refused(reason: Text)  // By the operating system.
 
 // The pipe is checked this often at first, so that a gapless trial leaves a program that spins
 // between arrivals almost no time to do so.
@@ -134,7 +135,7 @@ fn Recorder.rest(edit self, length: Duration, phase: Phase) -> Duration {
 fn Recorder.sample(edit self, phase: Phase) {
   match Subject.read_threads() {
     :ok(readings) => @ledger.record(phase, readings)
-    :failed(e) => fail e
+    :failed(reason) => fail TrialError.refused(reason)
     :timed_out | :canceled | :malformed => fail NoAnswer {}
   }
 }
@@ -184,7 +185,7 @@ fn sleep(length: Duration) {
 fn start() {
   match Subject.start() {
     :started => {}
-    :failed(e) => fail e
+    :failed(reason) => fail TrialError.refused(reason)
     :timed_out | :canceled | :malformed => fail NoAnswer {}
   }
 }
@@ -192,7 +193,7 @@ fn start() {
 fn finish() -> Outcome {
   match Subject.finish() {
     :ok(outcome) => outcome
-    :failed(e) => fail e
+    :failed(reason) => fail TrialError.refused(reason)
     :timed_out | :canceled | :malformed => fail NoAnswer {}
   }
 }

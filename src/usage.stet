@@ -2,7 +2,7 @@
 
 pub data Usage {
   cpu_ns: Size = 0,
-  sleeps: Size = 0,  // Voluntary context switches.
+  sleeps: Size = 0,       // Voluntary context switches.
   preemptions: Size = 0,  // Involuntary ones, which include sched_yield.
 }
 

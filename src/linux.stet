@@ -1,0 +1,94 @@
+// Provides Subject with a real process and a real pipe.
+import error
+import exec
+import net
+import system
+import ./procfs
+import ./subject { Ending, Outcome, Subject }
+
+type Running {
+  child: exec.Child,
+  writer: net.Conn,
+
+  // A second read end, which is never read. Peeking at it tells whether input is still queued.
+  reader: net.Conn,
+
+  // The process that adopts the program's orphans, so that they're sampled too. It's none if the
+  // program had already exited when that was looked up.
+  ancestor: Int?,
+}
+
+pub type LinuxSubject { command: Command, shows_errors: Bool, running: Running? = none }
+
+pub fn LinuxSubject.new(program: Setting, arguments: [Text], shows_errors: Bool) -> LinuxSubject {
+  LinuxSubject { command: exec.any_program(program, arguments), shows_errors }
+}
+
+fn LinuxSubject.launch(self) -> Running {
+  procfs.check_support()
+  (reader, writer) = match Exec.pipe() {
+    :ok(reader, writer) => (reader, writer)
+    :failed(cause) => fail error.other("can't make a pipe: {cause}")
+  }
+
+  // As a tree, the program and all that it starts are killed however this tool ends.
+  options = exec.Start {
+    input: :conn(reader.id()),
+    output: :discard,
+    error: if @shows_errors { :inherit } else { :discard },
+    group: :tree(0s),
+  }
+
+  child = match exec.start(@command, options) {
+    :started(child) => child
+    :not_runnable => fail error.other("can't start the program: it isn't a binary or a #! script")
+    :failed(cause) => fail error.other("can't start the program: {cause}")
+  }
+
+  ancestor = procfs.parent_of(Exec.pid(child))
+  Running { child, writer, reader, ancestor }
+}
+
+fn LinuxSubject.current(self) -> read Running { @running else panic("a trial begins with start") }
+
+fn Running.outcome(self) -> Outcome {
+  match Exec.wait_without_reaping(@child) {
+    :exited => {}
+    :closed => panic("a trial finishes once")
+    :timed_out | :canceled | :malformed => fail NoAnswer {}
+  }
+
+  :ok(user_us, system_us, _) = Exec.resource_usage(@child) else panic("it has exited, unreaped")
+  ending: Ending = match exec.wait_for_end(@child) {
+    :exited(code) => :exited(code)
+    :killed(signal) => :killed(signal)
+    :gone | :timed_out => fail NoAnswer {}
+  }
+
+  Outcome { ending, cpu_ns: (user_us + system_us) * 1000 }
+}
+
+pub LinuxSubject is Subject {
+  fn start(edit self) -> Subject.start {
+    @running = @launch() catch e { return :failed("{e}") }
+    :started
+  }
+
+  fn write(self, bytes: [u8]) -> Size {
+    :sent(count) = Net.write_some(@current().writer, bytes) else panic("our own read end is open")
+    count
+  }
+
+  fn is_drained(self) -> Bool { Net.peek(@current().reader) is :quiet }
+  fn end_input(self) { Net.close(@current().writer) }
+  fn has_exited(self) -> Bool { Exec.has_ended(@current().child) }
+
+  fn read_threads(self) -> Subject.read_threads {
+    ancestor = @current().ancestor else return :ok([])
+    :ok(procfs.read_descendants(ancestor) catch e { return :failed("{e}") })
+  }
+
+  fn finish(self) -> Subject.finish {
+    :ok(@current().outcome() catch NoAnswer(_) { return :canceled })
+  }
+}
