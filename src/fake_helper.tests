@@ -1,4 +1,6 @@
 // A helper with one thread, on simulated time, whose true costs are known.
+import sim
+import ./study { Round, Settings }
 import ./subject { Outcome, Subject }
 import ./usage { Reading, Usage }
 
@@ -121,5 +123,23 @@ pub FakeHelper is Subject {
 
   fn finish(edit self) -> Subject.finish {
     :ok(Outcome { ending: :exited(0), cpu_ns: @state().cpu.micros() * 1000 })
+  }
+}
+
+pub const quick_settings = Settings {
+  rounds: 2,
+  arrivals: 16,
+  settle: 500ms,
+  watch: 2s,
+  patience: 1h,
+}
+
+// 1,801 bytes leave 1,700 after the opening.
+pub const recording: List<u8> = List.filled_by(1801, index => u8(index % 251))
+
+pub fn study_of(traits: Traits) -> List<Round> {
+  sim.set_max_delay(0ms)  // The tests compare exact times.
+  with Subject = FakeHelper(traits) {
+    study.run(recording, quick_settings, _ => {})
   }
 }

@@ -1,10 +1,12 @@
 // bdn -i RECORDING [OPTIONS] PROGRAM [ARGUMENT...]
 import cli
 import io
-import printf
 import system
+import unix
 import ./linux { LinuxSubject }
-import ./plan { ArrivalCount, Plan }
+import ./plan { ArrivalCount }
+import ./report
+import ./study { EndingsDiffer, RoundCount, Settings }
 import ./subject { Subject }
 import ./trial { TrialError }
 
@@ -14,8 +16,10 @@ type Span = Duration where it > 0s, "must be more than 0s"
 // threads sleep, poll or spin while they wait.
 data Options {
   recording: cli.File,          // the recorded input
+  rounds: RoundCount = 3,       // how many times to repeat each trial
   arrivals: ArrivalCount = 64,  // how many pieces the finest trials cut the recording into
   settle: Span = 500ms,         // how long to allow for startup, or a spin, to end
+  watch: Span = 2s,             // how long to watch the program with nothing to read
   patience: Span = 30s,         // how long to wait for the program to read, or to exit
   show_errors: Bool,            // show what the program writes to standard error
   program: cli.Setting,
@@ -38,15 +42,22 @@ fn run(options: Options) -> u8 {
     )
   }
 
-  opening = plan.opening_bytes(recording.size, options.arrivals)
-  gapless = Plan(recording.size, opening, options.settle, options.arrivals, :gapless)
-  with Subject =
-      LinuxSubject(options.program.setting(), options.arguments.texts(), options.show_errors) {
-    for label, spent in trial.run(recording, gapless, options.patience).threads {
-      Console.print("{printf.replace_control_chars(label.name)}: {spent.run.total().cpu_ns} ns")
-    }
+  settings = Settings {
+    rounds: options.rounds,
+    arrivals: options.arrivals,
+    settle: options.settle,
+    watch: options.watch,
+    patience: options.patience,
   }
 
+  subject = LinuxSubject(options.program.setting(), options.arguments.texts(), options.show_errors)
+  rounds = with Subject = take subject {
+    study.run(recording, settings, round => {
+      if Terminal.is_terminal(:error) { Log.line("bdn: round {round} of {settings.rounds}") }
+    })
+  }
+
+  io.write_stdout(report.trials(rounds))
   0
 }
 
@@ -68,6 +79,8 @@ fn main() -> u8 {
   run(options) catch e {
     match e {
       TrialError(problem) => complain(explain(problem))
+      EndingsDiffer(both) =>
+        complain("the program {both.first} in one trial, but {both.later} in another")
       else => complain("{e}")
     }
   }

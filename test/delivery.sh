@@ -3,7 +3,7 @@
 set -eu
 . "$(dirname "$0")/common.sh"
 
-bdn() { "$PROGRAM" -i recording --arrivals 16 --settle 20ms "$@"; }
+bdn() { "$PROGRAM" -i recording --arrivals 16 --rounds 2 --settle 100ms --watch 200ms "$@"; }
 
 # Waits for the process whose ID is in a file to be gone.
 expect_gone() {
@@ -19,6 +19,7 @@ expect_gone() {
 head -c 3000001 /dev/urandom > recording
 cksum < recording > expected
 expect_exit 0 bdn sh -c 'echo spoiled > recording; cksum >> sums'
+[ "$(wc -l < sums)" = 10 ]
 sort -u sums | diff expected -
 
 seq 1000 > recording
@@ -34,6 +35,9 @@ expect_match err "can't start the program"
 expect_exit 2 bdn --show-errors sh -c 'echo no scanner >&2; exit 7'
 expect_match err '^no scanner$'
 expect_match err 'exited with code 7 before it had read all its input'
+
+expect_exit 2 bdn sh -c 'cat; mkdir once'
+expect_match err 'exited with code 0 in one trial, but exited with code 1 in another'
 
 expect_exit 2 bdn --patience 1s sh -c 'setsid sleep 60 & echo $! > orphan; sleep 60'
 expect_match err 'left its input unread for 1s'
