@@ -16,7 +16,7 @@ pub fn trials(rounds: [Round]) -> Text {
     for pace in Pace.all {
       for index, round in rounds {
         trial = round.at(pace)
-        spent = trial.threads.get(label) else panic("a common thread is in every trial")
+        spent = trial.spent_by(label)
         rows.push([
           thread_name(label),
           pace.name,

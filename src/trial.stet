@@ -25,6 +25,16 @@ pub data Trial {
   outcome: Outcome,
 }
 
+pub fn Trial.spent_by(self, label: Label) -> Spent {
+  @threads.get(label) else panic("only threads that lasted in every trial are compared")
+}
+
+// What the program used beyond these threads' samples. The kernel's total leaves out children that
+// nobody waited for, so it can be less than the samples show.
+pub fn Trial.cpu_ns_outside(self, labels: [Label]) -> Size {
+  max(@outcome.cpu_ns - labels.sum(label => @spent_by(label).total().cpu_ns), 0)
+}
+
 pub type TrialError =
   | left_early(Ending)
   | stopped_reading(patience: Duration)

@@ -1,0 +1,98 @@
+// Works out how much of a thread's time in one round went on waiting.
+//
+// An empty pipe doesn't show that a thread is idle, since it may be working through what it has
+// read. But every trial has the same input to work through, so work costs the same at any pace,
+// and only what a paused trial costs beyond its gapless twin can be waiting.
+//
+// Nothing here is given a thread's startup costs.
+import ./ledger { Run }
+import ./study { Round }
+import ./trial { Label, Times, Trial }
+
+// A thread's part in a trial with pauses, and in the trial that differs only in having none.
+pub data Comparison {
+  gapless: Run,
+  paused: Run,
+  arrivals: Size,
+  times: Times,  // Of the paused trial.
+
+  // What other threads used less of in the paused trial. This one may have done that work for them.
+  handed_over_ns: Size,
+}
+
+pub data Evidence { slow: Comparison, drip: Comparison, stall: Comparison }
+  where slow.arrivals < drip.arrivals
+
+pub fn Evidence.of(round: Round, label: Label, common: [Label]) -> Evidence {
+  Evidence {
+    slow: compare(round.burst, round.slow, label, common),
+    drip: compare(round.stream, round.drip, label, common),
+    stall: compare(round.burst, round.stall, label, common),
+  }
+}
+
+fn compare(gapless: Trial, paused: Trial, label: Label, common: [Label]) -> Comparison {
+  saved_by_common = common.sum(other => {
+    max(gapless.spent_by(other).run.total().cpu_ns - paused.spent_by(other).run.total().cpu_ns, 0)
+  })
+
+  saved_by_rest = max(gapless.cpu_ns_outside(common) - paused.cpu_ns_outside(common), 0)
+  Comparison {
+    gapless: gapless.spent_by(label).run,
+    paused: paused.spent_by(label).run,
+    arrivals: paused.arrivals,
+    times: paused.times,
+    handed_over_ns: saved_by_common + saved_by_rest,
+  }
+}
+
+// The processor time that went on waiting.
+pub fn Comparison.waste_ns(self) -> Size {
+  // None of it was used while input was in the pipe.
+  claim result <= @paused.idle().cpu_ns
+
+  // What's left for work is never less than the input cost with no pauses, wherever it was queued.
+  claim result == 0 or @paused.total().cpu_ns - result >= @gapless.total().cpu_ns + @handed_over_ns
+
+  // And no more than that is let off.
+  claim result == @paused.idle().cpu_ns
+    or @paused.total().cpu_ns - result <= @gapless.total().cpu_ns + @handed_over_ns
+
+  extra = @paused.total().cpu_ns - @gapless.total().cpu_ns - @handed_over_ns
+  extra.clamp(0, @paused.idle().cpu_ns)
+}
+
+// The waste during the watch, when any brief spin is over. It goes on for as long as a wait does.
+pub fn Evidence.steady_ns(self) -> Size { min(@stall.paused.watch().cpu_ns, @stall.waste_ns()) }
+
+// The waste that the steady rate doesn't explain.
+fn Evidence.transient_ns(self, comparison: Comparison) -> Size {
+  claim result <= comparison.waste_ns()
+
+  paused = comparison.times.gaps + comparison.times.watch
+  steady = i128(@steady_ns()) * paused.micros() / @stall.times.watch.micros()
+  Int((comparison.waste_ns() - steady).clamp(0, comparison.waste_ns()))
+}
+
+// Waking with cold caches can cost a few hundred microseconds, and isn't a spin.
+const shortest_spin_ns = 500_000
+
+// How long the thread spins when it runs out of input, or 0 if no spin stands out from the noise.
+pub fn Evidence.spin_ns(self) -> Size {
+  claim if result > 0 { @drip.waste_ns() > 0 }
+
+  // A processor that has rested may do the same work more slowly. That adds as much to both trials,
+  // whereas a spin adds to every gap, so the difference between them is the spin.
+  extra_gaps = @drip.arrivals - @slow.arrivals
+  extra = @transient_ns(@drip) - @transient_ns(@slow)
+  if extra < shortest_spin_ns * extra_gaps or extra * 3 < @drip.gapless.total().cpu_ns { return 0 }
+
+  // If the thread stayed busy for most of each gap, then only the stall saw a whole spin.
+  was_cut_short = fills(@drip.paused.gap.cpu_ns, @drip.times.gaps, percent: 80)
+  if was_cut_short { max(extra / extra_gaps, @transient_ns(@stall)) } else { extra / extra_gaps }
+}
+
+// Whether this much processor time is at least `percent` of `time`.
+pub fn fills(cpu_ns: Size, time: Duration, percent: Int) -> Bool {
+  i128(cpu_ns) * 100 >= i128(time.micros()) * 1000 * percent
+}
