@@ -15,6 +15,9 @@ pub data Run {
   gap: Usage = Usage {},
   early_watch: Usage = Usage {},
   late_watch: Usage = Usage {},
+
+  // On a crowded machine, a thread may want to run all through the watch and never get to.
+  was_runnable_in_watch: Bool = false,
 }
 
 pub fn Run.watch(self) -> Usage { @early_watch.plus(@late_watch) }
@@ -61,7 +64,11 @@ fn Account.charge(edit self, phase: Phase, reading: Reading, sample: Size) -> Bo
   used = reading.usage.since(@spent.total()) else return false
   @spent.add(phase, used)
   @name = reading.name  // It changes when the thread names itself, or runs another program.
-  if reading.is_alive { @last_sample_alive = sample }
+  if reading.state is not :exited { @last_sample_alive = sample }
+  if reading.state is :runnable and phase is :early_watch | :late_watch {
+    @spent.run.was_runnable_in_watch = true
+  }
+
   true
 }
 

@@ -31,9 +31,16 @@ test "a thread doesn't live through samples before it starts, or after it exits"
   ledger.record(:working, [reading(1, 0), reading(2, 0), reading(3, 0)])
   ledger.record(:working, [
     reading(1, 0),
-    Reading { ..reading(2, 0), is_alive: false },
+    Reading { ..reading(2, 0), state: :exited },
     reading(4, 0),
   ])
   expect ledger.accounts.map(account => account.lived_through(1, 2)) == [true, false, false, false]
   expect ledger.accounts.map(account => account.lived_through(2, 2)) == [true, false, false, true]
+}
+
+test "a thread that's kept waiting for a processor is noticed in the watch" (phase: Phase) {
+  var ledger = Ledger()
+  ledger.record(phase, [Reading { ..reading(1, 0), state: :runnable }, reading(2, 0)])
+  expect ledger.accounts.map(account => account.spent.run.was_runnable_in_watch)
+    == [phase is :early_watch | :late_watch, false]
 }

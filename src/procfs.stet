@@ -92,7 +92,11 @@ fn parse_thread(id: Int, status: [u8], schedstat: [u8]) -> Reading? {
       sleeps: try number_field(status, "voluntary_ctxt_switches"),
       preemptions: try number_field(status, "nonvoluntary_ctxt_switches"),
     },
-    is_alive: not (state.starts_with("Z") or state.starts_with("X")),
+    state: match try state.first() {
+      'R' => :runnable
+      'Z' | 'X' => :exited
+      else => :blocked
+    },
   }
 }
 

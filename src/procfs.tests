@@ -41,7 +41,8 @@ test "a thread's counters" {
     usage: Usage { cpu_ns: 1500, sleeps: 12, preemptions: 3 },
   }
 
-  expect parse_thread(9, status_of("a", "Z (zombie)"), "1 2 3")?.is_alive == false
+  expect parse_thread(9, status_of("a", "Z (zombie)"), "1 2 3")?.state == :exited
+  expect parse_thread(9, status_of("a", "R (running)"), "1 2 3")?.state == :runnable
 }
 
 test "files in an unknown format aren't taken for an idle thread" {

@@ -23,5 +23,8 @@ pub fn Usage.since(self, earlier: Usage) -> Usage? {
   }
 }
 
+// A runnable thread is on a processor, or waiting for one.
+pub type State = runnable | blocked | exited
+
 // One thread at one moment, with all that it has used so far.
-pub data Reading { id: Int, name: Text, usage: Usage, is_alive: Bool = true }
+pub data Reading { id: Int, name: Text, usage: Usage, state: State = :blocked }
