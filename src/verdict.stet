@@ -1,0 +1,61 @@
+// Decides how a thread waits.
+import ./evidence { Evidence }
+import ./usage { Usage }
+
+pub type Habit = sleeps | polls | spins_endlessly | spins_briefly
+
+// What one round says, or none if it doesn't fit any habit.
+pub fn judge(found: Evidence) -> Habit? {
+  // A thread isn't accused of spinning unless pauses made it cost more, while the pipe was empty.
+  claim if result is some(:spins_endlessly) { costs_more_when_paused(found.stall) }
+  claim if result is some(:spins_briefly) { costs_more_when_paused(found.drip) }
+
+  // It isn't let off as sleeping if it ran, woke or wanted to run during the watch.
+  claim (result is some(:sleeps | :spins_briefly))
+    == (found.stall.paused.watch() == Usage {} and not found.stall.paused.was_runnable_in_watch)
+
+  // One wake-up isn't polling.
+  claim if result is some(:polls) {
+    found.stall.paused.early_watch.sleeps > 0 and found.stall.paused.late_watch.sleeps > 0
+  }
+
+  run = found.stall.paused
+  watch = run.watch()
+  if watch == Usage {} and not run.was_runnable_in_watch {
+    return if found.spin_ns() > 0 { :spins_briefly } else { :sleeps }
+  }
+
+  // The wind-down outlasts any backlog, unless the machine has slowed since it was measured.
+  may_be_backlog = found.steady_ns() * 2 < watch.cpu_ns
+  length = found.stall.times.watch
+  if is_spinning(run.early_watch, length / 2) and is_spinning(run.late_watch, length / 2) {
+    return if may_be_backlog { none } else { :spins_endlessly }
+  }
+
+  // A light poller's time can be lost in the noise of its work, but is too little for a backlog.
+  if may_be_backlog and evidence.fills(watch.cpu_ns, length, percent: 5) { return none }
+  if run.early_watch.sleeps > 0 and run.late_watch.sleeps > 0 { :polls } else { none }
+}
+
+spec fn costs_more_when_paused(comparison: evidence.Comparison) -> Bool {
+  comparison.paused.idle().cpu_ns > 0
+    and comparison.paused.total().cpu_ns > comparison.gapless.total().cpu_ns
+}
+
+// A thread that runs and never sleeps is spinning, however small a share of a processor it gets.
+fn is_spinning(used: Usage, length: Duration) -> Bool {
+  used.cpu_ns > 0 and (used.sleeps == 0 or evidence.fills(used.cpu_ns, length, percent: 90))
+}
+
+// The habit that all the rounds found, if there's one.
+pub fn agreed(findings: [Habit?]) -> Habit? {
+  claim every habit: Habit {
+    (result == habit) == (findings.size >= 2 and every finding in findings { finding == habit })
+  }
+
+  if findings.size >= 2 and findings.all(finding => finding == findings[0]) {
+    findings[0]
+  } else {
+    none
+  }
+}
