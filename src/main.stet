@@ -35,11 +35,9 @@ const trouble: u8 = 2
 fn run(options: Options) -> u8 {
   // It's read just once, so every trial gets the same bytes even if the file changes.
   recording = io.reader(options.recording.path()).read_all()
-  needed = plan.smallest_recording(options.arrivals)
-  if recording.size < needed {
-    return complain(
-      "the recording has {recording.size} bytes, and {options.arrivals} arrivals need {needed}"
-    )
+  if options.arrivals > plan.most_arrivals(recording.size) {
+    size = recording.size.with_noun("byte", "bytes")
+    return complain("the recording has {size}, which is too few for {options.arrivals} arrivals")
   }
 
   settings = Settings {

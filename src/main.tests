@@ -11,8 +11,10 @@ test "a recording that's missing or too short" with scenarios {
       == CommandResult { exit_code: 2, stderr: "bdn: \"absent\": no such file or folder\n" }
     expect run_command("-i short cat") == CommandResult {
       exit_code: 2,
-      stderr: "bdn: the recording has 3 bytes, and 64 arrivals need 66\n",
+      stderr: "bdn: the recording has 3 bytes, which is too few for 64 arrivals\n",
     }
+
+    expect run_command("--arrivals 9223372036854775807 -i short cat").stderr.contains("too few")
   })
 }
 

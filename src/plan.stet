@@ -27,14 +27,14 @@ pub type Plan { pub readonly size: Size, pub readonly arrivals: List<Arrival> }
   claim every arrival in @arrivals { arrival.end <= @size }
 
 // Each arrival needs a byte.
-pub fn smallest_recording(count: Int) -> Int { count + opening_arrivals }
+pub fn most_arrivals(size: Size) -> Int { size - opening_arrivals }
 
 // Returns how many bytes count as startup, when no trial has more than `most` measured arrivals.
 pub fn opening_bytes(size: Size, most: ArrivalCount) -> Size {
-  require size >= smallest_recording(most)
+  require most <= most_arrivals(size)
   claim opening_arrivals <= result <= size - most
 
-  min(size / smallest_recording(most), max_header_bytes) + 1
+  min(size / (opening_arrivals + most), max_header_bytes) + 1
 }
 
 // Plans the opening, and then cuts the rest into `count` arrivals that are as even as can be.

@@ -41,7 +41,7 @@ pub data EndingsDiffer { first: Ending, later: Ending }
 const shortest_gap = 20ms
 
 pub fn run(recording: [u8], settings: Settings, announce: fn(Int)) -> List<Round> {
-  require recording.size >= plan.smallest_recording(settings.arrivals)
+  require settings.arrivals <= plan.most_arrivals(recording.size)
   claim before trial.run(bytes, _, _) { bytes == recording }
   claim if succeeds { result.size == settings.rounds }
 
