@@ -18,7 +18,9 @@ pub data Times {
 }
 
 pub data Trial {
-  arrivals: Size,  // After startup.
+  opening_bytes: Size,
+  bytes: Size,     // After the opening.
+  arrivals: Size,  // After the opening.
   times: Times,
   threads: Map<Label, Spent>,  // Those that lasted until the last arrival, and through any watch.
   watch_cpu_ns: Size,          // For all threads, whether or not they lasted.
@@ -98,7 +100,10 @@ pub fn run(recording: [u8], plan: Plan, patience: Duration) -> Trial {
 
   Subject.end_input()
   recorder.sample_until_exit(patience)
+  opening_bytes = plan.arrivals[opening_arrivals - 1].end
   Trial {
+    opening_bytes,
+    bytes: plan.size - opening_bytes,
     arrivals: plan.arrivals.size - opening_arrivals,
     times: Times { ..recorder.times, run: Clock.monotonic() - recorder.run_started },
     threads: recorder.threads_lasting_until(last_arrival_sample),

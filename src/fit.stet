@@ -1,0 +1,84 @@
+// Fits a thread's processor time in one round to this model:
+//
+//   startup + per byte × bytes + per arrival × arrivals + per second × seconds paused + spin × gaps
+//
+// The trials are planned so that each term can be solved from those where it's the only one that
+// varies. Fitting them all at once would let noise in a large term, such as the work, leak into the
+// small ones that decide the verdict.
+import ./evidence { Evidence }
+import ./plan { opening_arrivals }
+import ./study { Pace, Round }
+import ./trial { Label }
+
+pub data Costs {
+  startup_ns: F64,
+  per_byte_ns: F64,
+  per_arrival_ns: F64,
+  per_second_ns: F64,
+  wakeups_per_second: F64,
+  spin_ns: F64,
+}
+
+pub fn costs(round: Round, label: Label, found: Evidence) -> Costs {
+  watch_seconds = found.stall.times.watch.float_seconds()
+  per_second_ns = F64(found.steady_ns()) / watch_seconds
+  spin_ns = F64(found.spin_ns())
+
+  (for_bytes, per_arrival_ns) = line_through(
+    (F64(round.burst.arrivals), F64(found.slow.gapless.total().cpu_ns)),
+    (F64(round.stream.arrivals), F64(found.drip.gapless.total().cpu_ns)),
+  )
+  per_byte_ns = for_bytes / F64(round.burst.bytes)
+
+  // While it starts, the thread also works on the opening and then waits. Those aren't startup.
+  startups = Pace.all.map(pace => {
+    trial = round.at(pace)
+    opening = per_byte_ns * F64(trial.opening_bytes) + per_arrival_ns * F64(opening_arrivals)
+
+    // The work on the opening's last byte takes up some of the time that's allowed for settling.
+    idle_seconds =
+      max(trial.times.settle.float_seconds() - (per_arrival_ns + per_byte_ns) / 1e9, 0.0)
+    waiting = per_second_ns * idle_seconds + spin_ns
+    max(F64(trial.spent_by(label).startup.cpu_ns) - opening - waiting, 0.0)
+  })
+
+  Costs {
+    startup_ns: median(startups),
+    per_byte_ns,
+    per_arrival_ns,
+    per_second_ns,
+    wakeups_per_second: F64(found.stall.paused.watch().sleeps) / watch_seconds,
+    spin_ns,
+  }
+}
+
+// Returns the intercept and slope of the least-squares line for two points, given that neither is
+// negative. Noise could otherwise make a small cost come out below zero.
+fn line_through(near: (F64, F64), far: (F64, F64)) -> (F64, F64) {
+  ((x1, y1), (x2, y2)) = (near, far)
+  slope = (y2 - y1) / (x2 - x1)
+  intercept = y1 - slope * x1
+  if slope < 0.0 { return ((y1 + y2) / 2.0, 0.0) }
+  if intercept < 0.0 { return (0.0, (x1 * y1 + x2 * y2) / (x1 * x1 + x2 * x2)) }
+  (intercept, slope)
+}
+
+// Combines the rounds' fits. A spin counts only if every round found one.
+pub fn typical(rounds: [Costs]) -> Costs {
+  spins = rounds.map(fitted => fitted.spin_ns)
+  Costs {
+    startup_ns: median(rounds.map(fitted => fitted.startup_ns)),
+    per_byte_ns: median(rounds.map(fitted => fitted.per_byte_ns)),
+    per_arrival_ns: median(rounds.map(fitted => fitted.per_arrival_ns)),
+    per_second_ns: median(rounds.map(fitted => fitted.per_second_ns)),
+    wakeups_per_second: median(rounds.map(fitted => fitted.wakeups_per_second)),
+    spin_ns: if spins.all(spin => spin > 0.0) { median(spins) } else { 0.0 },
+  }
+}
+
+pub fn median(values: [F64]) -> F64 {
+  require not values.is_empty()
+
+  sorted = values.sorted_by(value => value)
+  (sorted[(sorted.size - 1) / 2] + sorted[sorted.size / 2]) / 2.0
+}

@@ -1,0 +1,61 @@
+import ./fake_helper { Habit, Traits, study_of }
+
+const helper = Label { name: "helper" }
+
+fn costs_of(traits: Traits) -> Costs {
+  round = study_of(traits)[0]
+  costs(round, helper, Evidence.of(round, helper, [helper]))
+}
+
+fn is_near(fitted_ns: F64, truth: Duration, within: Duration) -> Bool {
+  (fitted_ns / 1000.0 - F64(truth.micros())).abs() <= F64(within.micros())
+}
+
+// The margins allow for the last millisecond before an exit, which no sample sees. A simulated
+// sleep lasts at least a millisecond, so a spinner also spins that long before an empty pipe is
+// noticed.
+test "the fit finds a helper's true costs" (startup_ms: u8, per_byte_us: u8, per_read_100us: u8) {
+  habit: Habit = each(:block, :spin(forever), :spin(300ms))
+  traits = Traits {
+    habit,
+    startup: 10ms * startup_ms,
+    per_byte: 1us * per_byte_us,
+    per_read: 100us * per_read_100us,
+  }
+
+  fitted = costs_of(traits)
+  expect is_near(fitted.per_byte_ns, traits.per_byte, within: 1us)
+  unnoticed = if habit is :block { 0s } else { 1ms }
+  expect is_near(fitted.per_arrival_ns, traits.per_read, within: 100us + unnoticed)
+  expect is_near(fitted.startup_ns, traits.startup, within: 1ms)
+  expect is_near(fitted.per_second_ns, if habit == :spin(forever) { 1s } else { 0s }, within: 0s)
+}
+
+test "a poller's rate and cost" {
+  fitted = costs_of(Traits { habit: :poll(10ms, 30us) })
+  expect fitted.wakeups_per_second == 100.0 and fitted.per_second_ns == 3e6
+}
+
+test "startup changes no other cost" (startup_ms: u16) {
+  traits = Traits { habit: :spin(5ms), per_byte: 10us }
+  quick = costs_of(traits)
+  slow = costs_of(Traits { ..traits, startup: 1ms * startup_ms })
+  expect Costs { ..slow, startup_ns: quick.startup_ns } == quick
+}
+
+test "no cost is negative" {
+  expect line_through((2.0, 14.0), (16.0, 42.0)) == (10.0, 2.0)
+  expect line_through((2.0, 14.0), (16.0, 12.0)) == (13.0, 0.0)
+  expect line_through((1.0, 0.0), (2.0, 5.0)) == (0.0, 2.0)
+}
+
+test "rounds are combined by their medians, and a spin needs all of them" {
+  rounds = [4.0, 0.0, 90.0].map(value => Costs {
+    ..costs_of(Traits {}),
+    per_byte_ns: value,
+    spin_ns: value,
+  })
+
+  expect typical(rounds).per_byte_ns == 4.0 and typical(rounds).spin_ns == 0.0
+  expect median([1.0, 2.0]) == 1.5
+}
