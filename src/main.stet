@@ -3,6 +3,7 @@ import cli
 import io
 import system
 import unix
+import ./analysis
 import ./linux { LinuxSubject }
 import ./plan { ArrivalCount }
 import ./report
@@ -12,6 +13,9 @@ import ./trial { TrialError }
 
 type Span = Duration where it > 0s, "must be more than 0s"
 
+// The kernel updates a running thread's time only at each tick, which may be 10 ms apart.
+type WatchSpan = Duration where it >= 100ms, "must be at least 100ms"
+
 // Replays RECORDING into PROGRAM's standard input at several speeds, and reports which of its
 // threads sleep, poll or spin while they wait.
 data Options {
@@ -19,8 +23,9 @@ data Options {
   rounds: RoundCount = 3,       // how many times to repeat each trial
   arrivals: ArrivalCount = 64,  // how many pieces the finest trials cut the recording into
   settle: Span = 500ms,         // how long to allow for startup, or a spin, to end
-  watch: Span = 2s,             // how long to watch the program with nothing to read
+  watch: WatchSpan = 2s,        // how long to watch the program with nothing to read
   patience: Span = 30s,         // how long to wait for the program to read, or to exit
+  trials: Bool,                 // also list what each thread used in each trial
   show_errors: Bool,            // show what the program writes to standard error
   program: cli.Setting,
   arguments: cli.Rest,
@@ -55,8 +60,10 @@ fn run(options: Options) -> u8 {
     })
   }
 
-  io.write_stdout(report.trials(rounds))
-  0
+  found = analysis.analyze(rounds)
+  io.write_stdout(report.summary(rounds, found))
+  if options.trials { io.write_stdout("\n" + report.trials(rounds)) }
+  found.conclusion().exit_code
 }
 
 fn explain(problem: TrialError) -> Text {

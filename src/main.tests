@@ -19,7 +19,7 @@ test "a recording that's missing or too short" with scenarios {
 }
 
 test "options out of range" with scenarios {
-  option = each("--rounds 1", "--arrivals 15", "--watch 0s", "--settle 0s", "--patience 0s")
+  option = each("--rounds 1", "--arrivals 15", "--watch 99ms", "--settle 0s", "--patience 0s")
   with_tool(() => {
     result = run_command("{option} -i short cat")
     expect result.exit_code == 2 and result.stderr.contains("{option.cut(' ').0}: must be")

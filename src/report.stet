@@ -1,8 +1,81 @@
 // Words the results for the user.
 import printf
 import unicode
+import ./analysis { Analysis, Finding }
 import ./study { Pace, Round }
 import ./trial { Label }
+import ./verdict { Habit }
+
+pub fn summary(rounds: [Round], found: Analysis) -> Text {
+  first = rounds[0].burst
+  size = (first.opening_bytes + first.bytes).with_commas()
+  var text = "Replayed {size} bytes in {rounds.size} rounds of {Pace.all.size} trials. "
+  text += "Each time, the program {first.outcome.ending}.\n\n"
+  text += costs_table(found.findings) + "\n"
+  for finding in found.findings {
+    if explanation(finding) is some(words) { text += "{thread_name(finding.label)} {words}.\n" }
+  }
+
+  if found.conclusion() is :all_sleep {
+    text += "Every thread that lasted sleeps while it waits.\n"
+  }
+
+  if found.others_ran_in_watch {
+    text += "Short-lived threads ran while there was nothing to read. They aren't classified.\n"
+  }
+
+  text
+    + "Outside this table, short-lived threads and exiting took {time(found.others_ns)} a trial.\n"
+}
+
+fn costs_table(findings: [Finding]) -> Text {
+  var rows: List<List<Text>> = [
+    ["thread", "verdict", "startup", "per byte", "per arrival", "per idle second", "wake-ups/s"],
+  ]
+  for finding in findings {
+    costs = finding.costs
+    rows.push([
+      thread_name(finding.label),
+      verdict_name(finding.habit()),
+      time(costs.startup_ns),
+      time(costs.per_byte_ns),
+      time(costs.per_arrival_ns),
+      time(costs.per_second_ns),
+      costs.wakeups_per_second.to_fixed(1),
+    ])
+  }
+
+  table_of(rows)
+}
+
+table verdict_name(habit: Habit?) -> Str {
+  some(:sleeps)          => "sleeps"
+  some(:polls)           => "polls"
+  some(:spins_endlessly) => "spins endlessly"
+  some(:spins_briefly)   => "spins briefly"
+  none                   => "undecided"
+}
+
+// A thread that sleeps needs none.
+fn explanation(finding: Finding) -> Text? {
+  costs = finding.costs
+  share = "{(costs.per_second_ns / 1e7).to_fixed(2)}% of a processor"
+  spin = "stays busy for about {time(costs.spin_ns)} when its input runs out"
+  habit = finding.habit() else {
+    answers = finding.by_round.map(answer => verdict_name(answer)).join(", ")
+    return "is undecided (by round: {answers}). Try a longer --watch or --settle, or a quieter machine"
+  }
+
+  match habit {
+    :sleeps => none
+    :polls => {
+      polls = "wakes about every {time(1e9 / costs.wakeups_per_second)} with nothing to read, using {share}"
+      if costs.spin_ns > 0.0 { "{polls}. It also {spin}" } else { polls }
+    }
+    :spins_endlessly => "keeps running with nothing to read, using {share}"
+    :spins_briefly => "{spin}, and then sleeps"
+  }
+}
 
 // Lists what every thread used in every trial.
 pub fn trials(rounds: [Round]) -> Text {

@@ -16,3 +16,28 @@ test "the table of trials has a line for each" {
   expect lines.size == 11
   expect lines[8] == "helper drip 2 16 300 ms 43.0 ms 0 45.0 ms 15 0"
 }
+
+fn summary_of(rounds: [Round]) -> Text { summary(rounds, analysis.analyze(rounds)) }
+
+test "the whole summary, for a poller" {
+  expect summary_of(study_of(Traits { habit: :poll(10ms, 30us), startup: 40ms })) == """
+    Replayed 1,801 bytes in 2 rounds of 5 trials. Each time, the program exited with code 0.
+
+    thread  verdict  startup  per byte  per arrival  per idle second  wake-ups/s
+    helper  polls    40.0 ms         0            0          3.00 ms       100.0
+
+    helper wakes about every 10.0 ms with nothing to read, using 0.30% of a processor.
+    Outside this table, short-lived threads and exiting took 0 a trial.
+
+    """
+}
+
+test "each verdict is explained" {
+  sleeping = study_of(Traits {})
+  spinning = study_of(Traits { habit: :spin(forever) })
+  expect summary_of(sleeping).contains("Every thread that lasted sleeps")
+  expect summary_of(spinning).contains("keeps running with nothing to read, using 100.00% of")
+  expect summary_of(study_of(Traits { habit: :spin(5ms) })).contains("for about 5.00 ms when")
+  expect summary_of(sleeping[..1] + spinning[..1])
+    .contains("helper is undecided (by round: sleeps, spins endlessly)")
+}

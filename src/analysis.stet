@@ -1,0 +1,73 @@
+// Turns the rounds' measurements into a finding for each thread.
+import ./evidence { Evidence }
+import ./fit { Costs }
+import ./study { Pace, Round }
+import ./trial { Label }
+import ./verdict { Habit }
+
+pub data Finding { label: Label, by_round: List<Habit?>, costs: Costs }
+
+pub fn Finding.habit(self) -> Habit? { verdict.agreed(@by_round) }
+
+pub data Analysis {
+  findings: List<Finding>,
+
+  // About the threads that didn't last through every trial, and so have no finding.
+  others_ns: F64,  // In a typical trial.
+  others_ran_in_watch: Bool,
+}
+
+pub fn analyze(rounds: [Round]) -> Analysis {
+  require not rounds.is_empty()
+
+  common = study.common_threads(rounds)
+  Analysis {
+    findings: common.map(label => finding_for(label, rounds, common)),
+    others_ns: fit.median(
+      rounds.flat_map(round => Pace.all.map(pace => F64(round.at(pace).cpu_ns_outside(common))))
+    ),
+    others_ran_in_watch: rounds.any(round => {
+      round.stall.watch_cpu_ns > common.sum(label => round.stall.spent_by(label).run.watch().cpu_ns)
+    }),
+  }
+}
+
+fn finding_for(label: Label, rounds: [Round], common: [Label]) -> Finding {
+  // Each round is judged by itself, and none is left out of the agreement.
+  claim result.by_round.size == rounds.size
+  claim every index, round in rounds {
+    result.by_round[index] == verdict.judge(Evidence.of(round, label, common))
+  }
+
+  var by_round = List<Habit?>(), fits = List<Costs>()
+  for round in rounds {
+    found = Evidence.of(round, label, common)
+    by_round.push(verdict.judge(found))
+    fits.push(fit.costs(round, label, found))
+  }
+
+  Finding { label, by_round, costs: fit.typical(fits) }
+}
+
+pub table Conclusion | exit_code: u8 {
+  all_sleep          | 0
+  wasteful           | 1
+  inconclusive       | 3
+}
+
+pub fn Analysis.conclusion(self) -> Conclusion {
+  // A program isn't cleared on no evidence, or while any thread is in doubt.
+  claim (result is :all_sleep)
+    == (not @findings.is_empty()
+      and not @others_ran_in_watch
+      and every finding in @findings { finding.habit() == :sleeps })
+
+  if @findings.any(finding => finding.habit() is some(habit) and habit is not :sleeps) {
+    return :wasteful
+  }
+
+  is_in_doubt = @findings.is_empty()
+    or @others_ran_in_watch
+    or @findings.any(finding => finding.habit() is none)
+  if is_in_doubt { :inconclusive } else { :all_sleep }
+}
