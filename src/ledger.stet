@@ -16,8 +16,9 @@ pub data Run {
   early_watch: Usage = Usage {},
   late_watch: Usage = Usage {},
 
-  // On a crowded machine, a thread may want to run all through the watch and never get to.
-  was_runnable_in_watch: Bool = false,
+  // How many of the watch's halves ended with the thread runnable. On a crowded machine, it may
+  // want to run all through the watch and never get to.
+  runnable_halves: Size = 0,
 }
 
 pub fn Run.watch(self) -> Usage { @early_watch.plus(@late_watch) }
@@ -66,7 +67,7 @@ fn Account.charge(edit self, phase: Phase, reading: Reading, sample: Size) -> Bo
   @name = reading.name  // It changes when the thread names itself, or runs another program.
   if reading.state is not :exited { @last_sample_alive = sample }
   if reading.state is :runnable and phase is :early_watch | :late_watch {
-    @spent.run.was_runnable_in_watch = true
+    @spent.run.runnable_halves += 1
   }
 
   true

@@ -41,6 +41,6 @@ test "a thread doesn't live through samples before it starts, or after it exits"
 test "a thread that's kept waiting for a processor is noticed in the watch" (phase: Phase) {
   var ledger = Ledger()
   ledger.record(phase, [Reading { ..reading(1, 0), state: :runnable }, reading(2, 0)])
-  expect ledger.accounts.map(account => account.spent.run.was_runnable_in_watch)
-    == [phase is :early_watch | :late_watch, false]
+  expect ledger.accounts.map(account => account.spent.run.runnable_halves)
+    == [if phase is :early_watch | :late_watch { 1 } else { 0 }, 0]
 }

@@ -12,7 +12,7 @@ pub fn judge(found: Evidence) -> Habit? {
 
   // It isn't let off as sleeping if it ran, woke or wanted to run during the watch.
   claim (result is some(:sleeps | :spins_briefly))
-    == (found.stall.paused.watch() == Usage {} and not found.stall.paused.was_runnable_in_watch)
+    == (found.stall.paused.watch() == Usage {} and found.stall.paused.runnable_halves == 0)
 
   // One wake-up isn't polling.
   claim if result is some(:polls) {
@@ -21,15 +21,19 @@ pub fn judge(found: Evidence) -> Habit? {
 
   run = found.stall.paused
   watch = run.watch()
-  if watch == Usage {} and not run.was_runnable_in_watch {
+  if watch == Usage {} and run.runnable_halves == 0 {
     return if found.spin_ns() > 0 { :spins_briefly } else { :sleeps }
   }
 
   // The wind-down outlasts any backlog, unless the machine has slowed since it was measured.
   may_be_backlog = found.steady_ns() * 2 < watch.cpu_ns
   length = found.stall.times.watch
-  if is_spinning(run.early_watch, length / 2) and is_spinning(run.late_watch, length / 2) {
-    return if may_be_backlog { none } else { :spins_endlessly }
+
+  // A thread that spins on sched_yield can go a whole half without a turn on a crowded machine.
+  never_slept = run.runnable_halves == 2 and watch.sleeps == 0
+  if never_slept
+      or (is_spinning(run.early_watch, length / 2) and is_spinning(run.late_watch, length / 2)) {
+    return if may_be_backlog or found.stall.waste_ns() == 0 { none } else { :spins_endlessly }
   }
 
   // A light poller's time can be lost in the noise of its work, but is too little for a backlog.

@@ -40,12 +40,23 @@ test "what happens in only part of the watch fits no habit" {
 
 test "a spinner on a crowded machine is never taken for a sleeper" {
   var found = evidence_of(Traits {})
-  found.stall.paused.was_runnable_in_watch = true
+  found.stall.paused.runnable_halves = each(1, 2)
   expect judge(found) is none
 
   found.stall.paused.early_watch = Usage { cpu_ns: 9_000_000, preemptions: 3 }
   found.stall.paused.late_watch = Usage { cpu_ns: 9_000_000, preemptions: 3 }
   expect judge(found) == :spins_endlessly
+}
+
+test "a spinner that yields is recognized, even if it gets no turn in half of the watch" {
+  var found = evidence_of(Traits {})
+  found.stall.paused.late_watch = Usage { cpu_ns: 190_000, preemptions: 70 }
+  found.stall.paused.runnable_halves = 2
+  expect judge(found) == :spins_endlessly
+
+  // Without the first half's sample, it may just have woken near the end.
+  found.stall.paused.runnable_halves = 1
+  expect judge(found) is none
 }
 
 test "a backlog that lasts into the watch is neither spinning nor polling" {
