@@ -73,7 +73,7 @@ fn explain(problem: TrialError) -> Text {
       "the program {ending} before it had read all its input; try --show-errors"
     :stopped_reading(patience) =>
       "the program left its input unread for {patience}; if it's just slow, raise --patience"
-    :did_not_exit(patience) => "the program was still running {patience} after its input ended; if it's just slow, raise --patience"
+    :did_not_exit(patience) => "the program was still running {patience} after its input ended, and has to exit to show that its work is done; if it's just slow, raise --patience"
   }
 }
 

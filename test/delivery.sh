@@ -44,7 +44,7 @@ expect_match err 'left its input unread for 1s'
 expect_gone orphan
 
 expect_exit 2 bdn --patience 1s sh -c 'echo $$ > stuck; cat; exec sleep 60'
-expect_match err 'still running 1s after its input ended'
+expect_match err 'still running 1s after its input ended, and has to exit'
 expect_gone stuck
 
 # Even if the tool is killed, the program's own children don't outlive it.
