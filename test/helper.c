@@ -33,6 +33,10 @@ static void decode(void) {
   for (ssize_t count; (count = take()) > 0;) work(0.004 + count * 20e-6);
 }
 
+static void bulk(void) {
+  for (ssize_t count; (count = take()) > 0;) work(count * 5e-9);
+}
+
 static void nap(void) {
   fcntl(0, F_SETFL, O_NONBLOCK);
   for (ssize_t count; (count = take()) != 0;) if (count < 0) usleep(10000);
@@ -84,7 +88,7 @@ static void read_ahead(void) {
 
 int main(int count, char **arguments) {
   static const struct { const char *name; void (*run)(void); } habits[] = {
-    {"block", block}, {"decode", decode}, {"nap", nap}, {"spin", spin},
+    {"block", block}, {"decode", decode}, {"bulk", bulk}, {"nap", nap}, {"spin", spin},
     {"spin-briefly", spin_briefly}, {"mixed", mixed}, {"read-ahead", read_ahead},
   };
   for (size_t i = 0; count == 2 && i < sizeof habits / sizeof *habits; i++) {
