@@ -7,7 +7,11 @@ import ./verdict { Habit }
 
 pub data Finding { label: Label, by_round: List<Habit?>, costs: Costs }
 
-pub fn Finding.habit(self) -> Habit? { verdict.agreed(@by_round) }
+pub fn Finding.habit(self) -> Habit? {
+  claim result == verdict.agreed(@by_round)
+
+  verdict.agreed(@by_round)
+}
 
 pub data Analysis {
   findings: List<Finding>,

@@ -4,7 +4,7 @@
 // read. But every trial has the same input to work through, so work costs the same at any pace,
 // and only what a paused trial costs beyond its gapless twin can be waiting.
 //
-// Nothing here is given a thread's startup costs.
+// A Run leaves out startup, so a thread's startup costs can't affect its evidence.
 import ./ledger { Run }
 import ./study { Round }
 import ./trial { Label, Times, Trial }

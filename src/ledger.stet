@@ -22,8 +22,18 @@ pub data Run {
 }
 
 pub fn Run.watch(self) -> Usage { @early_watch.plus(@late_watch) }
-pub fn Run.idle(self) -> Usage { @gap.plus(@watch()) }
-pub fn Run.total(self) -> Usage { @working.plus(@idle()) }
+
+pub fn Run.idle(self) -> Usage {
+  claim result.cpu_ns == @gap.cpu_ns + @early_watch.cpu_ns + @late_watch.cpu_ns
+
+  @gap.plus(@watch())
+}
+
+pub fn Run.total(self) -> Usage {
+  claim result.cpu_ns == @working.cpu_ns + @gap.cpu_ns + @early_watch.cpu_ns + @late_watch.cpu_ns
+
+  @working.plus(@idle())
+}
 
 pub data Spent { startup: Usage = Usage {}, run: Run = Run {} }
 

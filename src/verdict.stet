@@ -12,7 +12,9 @@ pub fn judge(found: Evidence) -> Habit? {
 
   // It isn't let off as sleeping if it ran, woke or wanted to run during the watch.
   claim (result is some(:sleeps | :spins_briefly))
-    == (found.stall.paused.watch() == Usage {} and found.stall.paused.runnable_halves == 0)
+    == (found.stall.paused.early_watch == Usage {}
+      and found.stall.paused.late_watch == Usage {}
+      and found.stall.paused.runnable_halves == 0)
 
   // One wake-up isn't polling.
   claim if result is some(:polls) {
