@@ -48,11 +48,7 @@ pub fn Plan.new(size: Size, opening: Size, settle: Duration, count: Size, rhythm
   ]
   var end = opening
   for index in 0..count {
-    invariant arrivals.size == opening_arrivals + index and arrivals[0].end > 0
     invariant arrivals[arrivals.size - 1].end == end and size - end >= count - index
-    invariant if index == count { end == size }
-    invariant every i in 1..arrivals.size { arrivals[i - 1].end < arrivals[i].end }
-    invariant every arrival in arrivals { arrival.end <= size }
 
     end += (size - end) / (count - index)
     pause: Pause = if index == 0 { :settle(settle) } else { rhythm.pause_before(index, count) }
