@@ -73,7 +73,7 @@ Proved, for any recording and any measurements:
 - The time that's counted as waiting is no more than was charged as idle, and leaves at least what the
   input cost with no pauses. A thread is only said to spin if pauses made it cost more.
 - A thread isn't said to sleep if its account shows that it ran, woke or was runnable in the watch.
-- A thread is classified exactly when there are two or more rounds and they all find the same habit.
+- A thread is classified only when there are two or more rounds and they all find the same habit.
 
 Only tested, against a simulated helper with known costs and against real programs: the pipe itself,
 reading /proc, posting readings to the right accounts, matching threads and trials with each other,

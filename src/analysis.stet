@@ -8,7 +8,9 @@ import ./verdict { Habit }
 pub data Finding { label: Label, by_round: List<Habit?>, costs: Costs }
 
 pub fn Finding.habit(self) -> Habit? {
-  claim result == verdict.agreed(@by_round)
+  claim if result is some(habit) {
+    @by_round.size >= 2 and every answer in @by_round { answer == habit }
+  }
 
   verdict.agreed(@by_round)
 }
