@@ -1,4 +1,4 @@
-// A helper with one thread, on simulated time, whose true costs are known.
+// A helper on simulated time, whose true costs are known.
 import sim
 import ./study { Round, Settings }
 import ./subject { Outcome, Subject }
@@ -6,6 +6,13 @@ import ./usage { Reading, Usage }
 
 // What it does when it has run out of work.
 pub type Habit = block | poll(period: Duration, cost: Duration) | spin(longest: Duration)
+
+// A second thread, which does one piece of work that the helper doesn't wait for, even to exit.
+pub data Loader {
+  work: Duration,
+  waits_for_header: Bool = false,  // Otherwise it's started at launch.
+  then_polls: Bool = false,        // Otherwise it sleeps for good.
+}
 
 pub data Traits {
   habit: Habit = :block,
@@ -16,6 +23,7 @@ pub data Traits {
   pipe_size: Size = 4096,
   quits_after: Size? = none,  // This many bytes.
   ignores_end: Bool = false,
+  loader: Loader? = none,
 }
 
 pub type FakeHelper {
@@ -33,6 +41,7 @@ type State {
   cpu: Duration = 0s,
   sleeps: Size = 0,
   has_exited: Bool = false,
+  loader_started: MonotonicTime? = none,
 }
 
 pub fn FakeHelper.new(traits: Traits) -> FakeHelper { FakeHelper { traits } }
@@ -46,6 +55,7 @@ fn FakeHelper.catch_up(edit self) {
     if not state.pipe.is_empty() and (state.backlog == 0s or @traits.reads_ahead) {
       state.backlog += @traits.per_read + @traits.per_byte * state.pipe.size
       state.idle_for = 0s
+      state.loader_started = state.loader_started else state.now
       received.append(replace(edit state.pipe, []))
     }
 
@@ -86,6 +96,27 @@ fn State.idle(edit self, habit: Habit, time: Duration) {
   @now += time
 }
 
+fn State.is_running(self, habit: Habit) -> Bool {
+  @backlog > 0s or (habit is :spin(longest) and @idle_for <= longest)
+}
+
+fn State.read_loader(self, traits: Traits) -> Reading? {
+  loader = try traits.loader
+  age = @now - (try @loader_started)
+  work = min(age, loader.work)
+  polls = if loader.then_polls { (age - work) / 20ms } else { 0 }
+  is_working = age < loader.work
+  Reading {
+    id: 99,
+    name: "helper/loader",
+    usage: Usage {
+      cpu_ns: (work + 10us * polls).micros() * 1000,
+      sleeps: if is_working { 0 } else { polls + 1 },
+    },
+    state: if is_working { :runnable } else { :blocked },
+  }
+}
+
 fn FakeHelper.state(edit self) -> State {
   @catch_up()
   @copy_state else panic("it hasn't started")
@@ -93,7 +124,9 @@ fn FakeHelper.state(edit self) -> State {
 
 pub FakeHelper is Subject {
   fn start(edit self) -> Subject.start {
-    @copy_state = State { now: Clock.monotonic(), backlog: @traits.startup }
+    now = Clock.monotonic()
+    loader_started = if @traits.loader?.waits_for_header == true { none } else { some(now) }
+    @copy_state = State { now, backlog: @traits.startup, loader_started }
     @received.push([])
     :started
   }
@@ -118,11 +151,22 @@ pub FakeHelper is Subject {
     if state.has_exited { return :ok([]) }
 
     usage = Usage { cpu_ns: state.cpu.micros() * 1000, sleeps: state.sleeps }
-    :ok([Reading { id: 100 + @received.size, name: "helper", usage }])
+    var readings: List<Reading> = [
+      Reading {
+        id: 100 + @received.size,
+        name: "helper",
+        usage,
+        state: if state.is_running(@traits.habit) { :runnable } else { :blocked },
+      },
+    ]
+    if state.read_loader(@traits) is some(loader) { readings.push(loader) }
+    :ok(readings)
   }
 
   fn finish(edit self) -> Subject.finish {
-    :ok(Outcome { ending: :exited(0), cpu_ns: @state().cpu.micros() * 1000 })
+    state = @state()
+    loader_ns = state.read_loader(@traits)?.usage.cpu_ns else 0
+    :ok(Outcome { ending: :exited(0), cpu_ns: state.cpu.micros() * 1000 + loader_ns })
   }
 }
 
@@ -137,9 +181,9 @@ pub const quick_settings = Settings {
 // 1,801 bytes leave 1,700 after the opening.
 pub const recording: List<u8> = List.filled_by(1801, index => u8(index % 251))
 
-pub fn study_of(traits: Traits) -> List<Round> {
+pub fn study_of(traits: Traits, settings: Settings = quick_settings) -> List<Round> {
   sim.set_max_delay(0ms)  // The tests compare exact times.
   with Subject = FakeHelper(traits) {
-    study.run(recording, quick_settings, _ => {})
+    study.run(recording, settings, _ => {})
   }
 }

@@ -1,4 +1,5 @@
-import ./fake_helper { Traits, study_of }
+import ./fake_helper { Loader, Traits, quick_settings, study_of }
+import ./study { Settings }
 
 test "times" {
   expect [0.0, 0.25, 999.4, 999.6, 12_340.0, 5e6, 1234e9].map(ns => time(ns))
@@ -40,4 +41,12 @@ test "each verdict is explained" {
   expect summary_of(study_of(Traits { habit: :spin(5ms) })).contains("for about 5.00 ms when")
   expect summary_of(sleeping[..1] + spinning[..1])
     .contains("helper is undecided (by round: sleeps, spins endlessly)")
+}
+
+test "loading in the background is undecided, until --settle allows for it" {
+  traits = Traits { loader: Loader { work: each(900ms, 1800ms) } }
+  hurried = summary_of(study_of(traits))
+  expect hurried.contains("helper/loader is undecided") and hurried.contains("--settle")
+  expect summary_of(study_of(traits, Settings { ..quick_settings, settle: 2s }))
+    .contains("Every thread that lasted sleeps")
 }
