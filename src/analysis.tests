@@ -1,4 +1,4 @@
-import ./fake_helper { Traits, study_of }
+import ./fake_helper { Loader, Traits, study_of }
 
 test "a program is cleared only if its threads sleep" {
   expect analyze(study_of(Traits { per_byte: 1ms })).conclusion() == :all_sleep
@@ -24,4 +24,27 @@ test "the time of a thread that can't be compared is still shown" {
   analysis = analyze(rounds)
   expect analysis.findings.is_empty() and analysis.others_ns == 30e6
   expect analysis.conclusion() == :inconclusive
+}
+
+fn finding_of(name: Str, traits: Traits) -> Finding {
+  analyze(study_of(traits)).findings.first_where(finding => finding.label.name == name)
+    else panic("it lasted")
+}
+
+// In tenths of a second. Work that fills every trial can't be told from an endless spin.
+type LoadTime = Int where 0 <= it <= 24
+
+test "startup is never called spinning, wherever it ends" (
+  tenths: LoadTime,
+  waits_for_header: Bool,
+  then_polls: Bool,
+  main_startup_ms: u8,
+) {
+  loader = Loader { work: 100ms * tenths, waits_for_header, then_polls }
+  finding = finding_of("helper/loader", Traits { loader, startup: 1ms * main_startup_ms })
+  expect not finding.by_round.any(habit => habit is some(:spins_briefly | :spins_endlessly))
+  expect finding.habit() is none or finding.costs.spin_ns == 0.0
+  if loader.work < 500ms {
+    expect finding.habit() == if then_polls { :polls } else { :sleeps }
+  }
 }
