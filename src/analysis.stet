@@ -42,14 +42,13 @@ fn finding_for(label: Label, rounds: [Round], common: [Label]) -> Finding {
   // Each round is judged by itself, and none is left out of the agreement.
   claim result.by_round.size == rounds.size
   claim every index, round in rounds {
-    result.by_round[index] == verdict.judge(Evidence.of(round, label, common))
+    result.by_round[index] == verdict.judge_round(round, label, common)
   }
 
   var by_round = List<Habit?>(), fits = List<Costs>()
   for round in rounds {
-    found = Evidence.of(round, label, common)
-    by_round.push(verdict.judge(found))
-    fits.push(fit.costs(round, label, found))
+    by_round.push(verdict.judge_round(round, label, common))
+    fits.push(fit.costs(round, label, Evidence.of(round, label, common)))
   }
 
   Finding { label, by_round, costs: fit.typical(fits) }

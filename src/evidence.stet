@@ -6,6 +6,7 @@
 //
 // A Run leaves out startup, so a thread's startup costs can't affect its evidence.
 import ./ledger { Run }
+import ./look
 import ./study { Round }
 import ./trial { Label, Times, Trial }
 
@@ -88,11 +89,6 @@ pub fn Evidence.spin_ns(self) -> Size {
   if extra < shortest_spin_ns * extra_gaps or extra * 3 < @drip.gapless.total().cpu_ns { return 0 }
 
   // If the thread stayed busy for most of each gap, then only the stall saw a whole spin.
-  was_cut_short = fills(@drip.paused.gap.cpu_ns, @drip.times.gaps, percent: 80)
+  was_cut_short = look.fills(@drip.paused.gap.cpu_ns, @drip.times.gaps, percent: 80)
   if was_cut_short { max(extra / extra_gaps, @transient_ns(@stall)) } else { extra / extra_gaps }
-}
-
-// Whether this much processor time is at least `percent` of `time`.
-pub fn fills(cpu_ns: Size, time: Duration, percent: Int) -> Bool {
-  i128(cpu_ns) * 100 >= i128(time.micros()) * 1000 * percent
 }

@@ -37,7 +37,7 @@ pub fn costs(round: Round, label: Label, found: Evidence) -> Costs {
 
     // The work on the opening's last byte takes up some of the time that's allowed for settling.
     idle_seconds =
-      max(trial.times.settle.float_seconds() - (per_arrival_ns + per_byte_ns) / 1e9, 0.0)
+      max(trial.settle.length.float_seconds() - (per_arrival_ns + per_byte_ns) / 1e9, 0.0)
     waiting = per_second_ns * idle_seconds + spin_ns
     max(F64(trial.spent_by(label).startup.cpu_ns) - opening - waiting, 0.0)
   })

@@ -1,4 +1,5 @@
 // Divides what each thread used in one trial among the trial's phases.
+import ./look { Look }
 import ./usage { Reading, Usage }
 
 pub table Phase | is_idle: Bool {
@@ -55,6 +56,10 @@ pub type Account {
   pub readonly spent: Spent,
   first_sample: Size,
   last_sample_alive: Size?,
+
+  // As of its last reading.
+  lately_used: Usage = Usage {},
+  is_runnable: Bool = false,
 }
 
 // Charges to `phase` whatever the thread has used since its last reading. Returns false if the
@@ -74,11 +79,11 @@ fn Account.charge(edit self, phase: Phase, reading: Reading, sample: Size) -> Bo
 
   used = reading.usage.since(@spent.total()) else return false
   @spent.add(phase, used)
+  @lately_used = used
+  @is_runnable = reading.state is :runnable
   @name = reading.name  // It changes when the thread names itself, or runs another program.
   if reading.state is not :exited { @last_sample_alive = sample }
-  if reading.state is :runnable and phase is :early_watch | :late_watch {
-    @spent.run.runnable_halves += 1
-  }
+  if @is_runnable and phase is :early_watch | :late_watch { @spent.run.runnable_halves += 1 }
 
   true
 }
@@ -115,4 +120,13 @@ pub fn Ledger.record(edit self, phase: Phase, readings: [Reading]) {
     @positions[reading.id] = @accounts.size
     @accounts.push(account)
   }
+}
+
+// What each account's thread did between the last two samples, which were `length` apart.
+pub fn Ledger.latest_looks(self, length: Duration) -> List<Look> {
+  @accounts.map(account => if account.last_sample_alive == @samples {
+    Look { length, used: account.lately_used, ended_runnable: account.is_runnable }
+  } else {
+    Look { length }
+  })
 }

@@ -44,3 +44,11 @@ test "a thread that's kept waiting for a processor is noticed in the watch" (pha
   expect ledger.accounts.map(account => account.spent.run.runnable_halves)
     == [if phase is :early_watch | :late_watch { 1 } else { 0 }, 0]
 }
+
+test "a look covers only the last stretch, and a thread that has gone did nothing in it" {
+  var ledger = Ledger()
+  ledger.record(:startup, [reading(1, 10), Reading { ..reading(2, 10), state: :runnable }])
+  ledger.record(:gap, [Reading { ..reading(1, 14), state: :runnable }])
+  expect ledger.latest_looks(1s)
+    == [Look { length: 1s, used: Usage { cpu_ns: 4 }, ended_runnable: true }, Look { length: 1s }]
+}

@@ -4,6 +4,7 @@
 // separate arrivals as a quick one, and no pause is spent on input that's waiting in the pipe.
 import tasks
 import ./ledger { Ledger, Phase, Spent }
+import ./look { Look }
 import ./plan { Pause, Plan, opening_arrivals }
 import ./subject { Ending, Outcome, Subject }
 
@@ -11,11 +12,16 @@ import ./subject { Ending, Outcome, Subject }
 pub data Label { name: Text, number: Size = 1 }
 
 pub data Times {
-  settle: Duration = 0s,
   run: Duration = 0s,  // From the end of startup to the exit, including the two below.
   gaps: Duration = 0s,
   watch: Duration = 0s,
 }
+
+// What the threads did during one pause.
+pub data Glance { length: Duration, threads: Map<Label, Look> }
+
+// A thread that hadn't been started did nothing.
+pub fn Glance.at(self, label: Label) -> Look { @threads.get(label) else Look { length: @length } }
 
 pub data Trial {
   opening_bytes: Size,
@@ -24,11 +30,17 @@ pub data Trial {
   times: Times,
   threads: Map<Label, Spent>,  // Those that lasted until the last arrival, and through any watch.
   watch_cpu_ns: Size,          // For all threads, whether or not they lasted.
+  settle: Glance,
   outcome: Outcome,
 }
 
 pub fn Trial.spent_by(self, label: Label) -> Spent {
   @threads.get(label) else panic("only threads that lasted in every trial are compared")
+}
+
+pub fn Trial.watch_of(self, label: Label) -> Look {
+  run = @spent_by(label).run
+  Look { length: @times.watch, used: run.watch(), ended_runnable: run.runnable_halves == 2 }
 }
 
 // What the program used beyond these threads' samples. The kernel's total leaves out children that
@@ -48,11 +60,24 @@ pub type TrialError =
 const shortest_nap = 20us
 const longest_nap = 1ms
 
+// A Glance whose threads have no labels yet. Its looks are in the order of the ledger's accounts.
+type RawGlance { length: Duration, looks: List<Look> }
+
+fn RawGlance.labeled(self, positions: Map<Label, Size>) -> Glance {
+  var threads = Map<Label, Look>()
+  for label, position in positions {
+    if @looks.get(position) is some(look) { threads[label] = look }
+  }
+
+  Glance { length: @length, threads }
+}
+
 type Recorder {
   ledger: Ledger,
   times: Times,
   run_started: MonotonicTime,
   watch_sample: Size? = none,  // The sample with which the watch began.
+  settle: RawGlance? = none,
 }
 
 pub fn run(recording: [u8], plan: Plan, patience: Duration) -> Trial {
@@ -101,13 +126,17 @@ pub fn run(recording: [u8], plan: Plan, patience: Duration) -> Trial {
   Subject.end_input()
   recorder.sample_until_exit(patience)
   opening_bytes = plan.arrivals[opening_arrivals - 1].end
+  positions = recorder.threads_lasting_until(last_arrival_sample)
   Trial {
     opening_bytes,
     bytes: plan.size - opening_bytes,
     arrivals: plan.arrivals.size - opening_arrivals,
     times: Times { ..recorder.times, run: Clock.monotonic() - recorder.run_started },
-    threads: recorder.threads_lasting_until(last_arrival_sample),
+    threads: Map.of_pairs(
+      positions.map((label, position) => (label, recorder.ledger.accounts[position].spent))
+    ),
     watch_cpu_ns: recorder.ledger.accounts.sum(account => account.spent.run.watch().cpu_ns),
+    settle: (recorder.settle else panic("every plan settles")).labeled(positions),
     outcome: finish(),
   }
 }
@@ -122,7 +151,7 @@ fn Recorder.pause(edit self, pause: Pause) {
     :no_pause => {}
     :settle(length) => {
       @sample(:startup)
-      @times.settle = @rest(length, :startup)
+      @settle = @glance(length, :startup)
       @run_started = Clock.monotonic()
     }
     :gap(length) => {
@@ -147,6 +176,11 @@ fn Recorder.rest(edit self, length: Duration, phase: Phase) -> Duration {
   Clock.monotonic() - began
 }
 
+fn Recorder.glance(edit self, planned: Duration, phase: Phase) -> RawGlance {
+  length = @rest(planned, phase)
+  RawGlance { length, looks: @ledger.latest_looks(length) }
+}
+
 fn Recorder.sample(edit self, phase: Phase) {
   match Subject.read_threads() {
     :ok(readings) => @ledger.record(phase, readings)
@@ -166,14 +200,15 @@ fn Recorder.sample_until_exit(edit self, patience: Duration) {
   }
 }
 
-fn Recorder.threads_lasting_until(self, last: Size) -> Map<Label, Spent> {
-  var threads = Map<Label, Spent>(), namesakes = Map<Text, Size>()
-  for account in @ledger.accounts {
+// Returns the positions of their accounts.
+fn Recorder.threads_lasting_until(self, last: Size) -> Map<Label, Size> {
+  var threads = Map<Label, Size>(), namesakes = Map<Text, Size>()
+  for position, account in @ledger.accounts {
     if not account.lived_through(@watch_sample else last, last) { continue }
 
     edit number = namesakes.get_or_insert(account.name, 0)
     number += 1
-    threads[Label { name: account.name, number }] = account.spent
+    threads[Label { name: account.name, number }] = position
   }
 
   threads

@@ -1,10 +1,22 @@
 // Decides how a thread waits.
 import ./evidence { Evidence }
+import ./look
+import ./startup
+import ./study { Round }
+import ./trial { Label }
 import ./usage { Usage }
 
 pub type Habit = sleeps | polls | spins_endlessly | spins_briefly
 
 // What one round says, or none if it doesn't fit any habit.
+pub fn judge_round(round: Round, label: Label, common: [Label]) -> Habit? {
+  found = Evidence.of(round, label, common)
+  habit = judge(found)
+  seems_to_spin = habit is some(:spins_endlessly) or found.spin_ns() > 0
+  if seems_to_spin and startup.outlasts_settle(round, label) { none } else { habit }
+}
+
+// What one stall says, or none if it doesn't fit any habit.
 pub fn judge(found: Evidence) -> Habit? {
   // A thread isn't accused of spinning unless pauses made it cost more, while the pipe was empty.
   claim if result is some(:spins_endlessly) { costs_more_when_paused(found.stall) }
@@ -39,7 +51,7 @@ pub fn judge(found: Evidence) -> Habit? {
   }
 
   // A light poller's time can be lost in the noise of its work, but is too little for a backlog.
-  if may_be_backlog and evidence.fills(watch.cpu_ns, length, percent: 5) { return none }
+  if may_be_backlog and look.fills(watch.cpu_ns, length, percent: 5) { return none }
   if run.early_watch.sleeps > 0 and run.late_watch.sleeps > 0 { :polls } else { none }
 }
 
@@ -50,7 +62,7 @@ spec fn costs_more_when_paused(comparison: evidence.Comparison) -> Bool {
 
 // A thread that runs and never sleeps is spinning, however small a share of a processor it gets.
 fn is_spinning(used: Usage, length: Duration) -> Bool {
-  used.cpu_ns > 0 and (used.sleeps == 0 or evidence.fills(used.cpu_ns, length, percent: 90))
+  used.cpu_ns > 0 and (used.sleeps == 0 or look.fills(used.cpu_ns, length, percent: 90))
 }
 
 // The habit that all the rounds found, if there's one.
