@@ -7,6 +7,9 @@ import ./usage { Reading, Usage }
 // What it does when it has run out of work.
 pub type Habit = block | poll(period: Duration, cost: Duration) | spin(longest: Duration)
 
+// It has this habit while it has read at least `from` bytes, and fewer than `to`.
+pub data Stage { from: Size, to: Size, habit: Habit }
+
 // A second thread, which does one piece of work that the helper doesn't wait for, even to exit.
 pub data Loader {
   work: Duration,
@@ -15,7 +18,8 @@ pub data Loader {
 }
 
 pub data Traits {
-  habit: Habit = :block,
+  habit: Habit = :block,  // Outside any stage.
+  stages: List<Stage> = [],
   startup: Duration = 0s,
   per_byte: Duration = 0s,
   per_read: Duration = 0s,
@@ -24,6 +28,10 @@ pub data Traits {
   quits_after: Size? = none,  // This many bytes.
   ignores_end: Bool = false,
   loader: Loader? = none,
+}
+
+fn Traits.habit_after(self, bytes: Size) -> Habit {
+  @stages.first_where(stage => stage.from <= bytes < stage.to)?.habit else @habit
 }
 
 pub type FakeHelper {
@@ -71,7 +79,7 @@ fn FakeHelper.catch_up(edit self) {
       state.backlog -= work
       state.now += work
     } else {
-      state.idle(@traits.habit, now - state.now)
+      state.idle(@traits.habit_after(received.size), now - state.now)
     }
   }
 }
@@ -151,12 +159,13 @@ pub FakeHelper is Subject {
     if state.has_exited { return :ok([]) }
 
     usage = Usage { cpu_ns: state.cpu.micros() * 1000, sleeps: state.sleeps }
+    habit = @traits.habit_after(@received[@received.size - 1].size)
     var readings: List<Reading> = [
       Reading {
         id: 100 + @received.size,
         name: "helper",
         usage,
-        state: if state.is_running(@traits.habit) { :runnable } else { :blocked },
+        state: if state.is_running(habit) { :runnable } else { :blocked },
       },
     ]
     if state.read_loader(@traits) is some(loader) { readings.push(loader) }

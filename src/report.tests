@@ -1,4 +1,4 @@
-import ./fake_helper { Loader, Traits, quick_settings, study_of }
+import ./fake_helper { Loader, Stage, Traits, quick_settings, study_of }
 import ./study { Settings }
 
 test "times" {
@@ -50,3 +50,25 @@ test "loading in the background is undecided, until --settle allows for it" {
   expect summary_of(study_of(traits, Settings { ..quick_settings, settle: 2s }))
     .contains("Every thread that lasted sleeps")
 }
+
+test "the wait before the first byte is judged, and gives the idle figures" {
+  spinning = summary_of(study_of(Traits {
+    startup: 1ms,
+    stages: [Stage { from: 0, to: 1, habit: :spin(forever) }],
+  }))
+
+  expect row_in(spinning) == "helper spins endlessly 1.00 ms 0 0 1.00 s 0.0"
+  expect spinning.contains(
+    "keeps running with nothing to read before the first byte, using 100.00%"
+  )
+
+  polling = summary_of(study_of(Traits {
+    startup: 1ms,
+    stages: [Stage { from: 0, to: 1, habit: :poll(10ms, 30us) }],
+  }))
+
+  expect row_in(polling) == "helper polls 1.00 ms 0 0 3.00 ms 100.0"
+  expect polling.contains("every 10.0 ms with nothing to read before the first byte, using 0.30%")
+}
+
+fn row_in(summary: Str) -> Text { summary.lines()[3].words().list().join(" ") }
