@@ -1,4 +1,4 @@
-import ./fake_helper { Loader, Traits, study_of }
+import ./fake_helper { Loader, Stage, Traits, Workload, study_of }
 
 test "a program is cleared only if its threads sleep" {
   expect analyze(study_of(Traits { per_byte: 1ms })).conclusion() == :all_sleep
@@ -47,4 +47,29 @@ test "startup is never called spinning, wherever it ends" (
   if loader.work < 500ms {
     expect finding.habit() == if then_polls { :polls } else { :sleeps }
   }
+}
+
+// From best to worst.
+type Way = sleeps | spins_briefly | polls | spins_endlessly
+
+table acted_out(way: Way) -> fake_helper.Habit {
+  :sleeps          => :block
+  :spins_briefly   => :spin(300ms)
+  :polls           => :poll(50ms, 20us)
+  :spins_endlessly => :spin(forever)
+}
+
+test "the verdict is the worse of the wait for the first byte and the later ones" (
+  workload: Workload,
+) {
+  first: Way = each(:sleeps, :polls, :spins_endlessly)  // A brief spin there counts as startup.
+  later = each(Way.all)
+  finding = finding_of("helper", Traits {
+    ..workload.with_habit(acted_out(later)),
+    reads_ahead: false,                      // So that startup comes before the first read.
+    per_read: 100us * workload.per_read_ms,  // So that work doesn't dwarf a brief spin.
+    stages: [Stage { from: 0, to: 1, habit: acted_out(first) }],
+  })
+
+  expect finding.habit()?.name == Way.all[max(Int(first), Int(later))].name
 }

@@ -30,6 +30,18 @@ pub data Traits {
   loader: Loader? = none,
 }
 
+pub data Workload { startup_ms: u8, per_byte_us: u8, per_read_ms: u8, reads_ahead: Bool }
+
+pub fn Workload.with_habit(self, habit: Habit) -> Traits {
+  Traits {
+    habit,
+    startup: 10ms * @startup_ms,
+    per_byte: 1us * @per_byte_us,
+    per_read: 1ms * @per_read_ms,
+    reads_ahead: @reads_ahead,
+  }
+}
+
 fn Traits.habit_after(self, bytes: Size) -> Habit {
   @stages.first_where(stage => stage.from <= bytes < stage.to)?.habit else @habit
 }

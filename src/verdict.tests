@@ -1,21 +1,9 @@
-import ./fake_helper { Traits, study_of }
+import ./fake_helper { Traits, Workload, study_of }
 import ./trial { Label }
 
 const helper = Label { name: "helper" }
 
 fn evidence_of(traits: Traits) -> Evidence { Evidence.of(study_of(traits)[0], helper, [helper]) }
-
-data Workload { startup_ms: u8, per_byte_us: u8, per_read_ms: u8, reads_ahead: Bool }
-
-fn Workload.with_habit(self, habit: fake_helper.Habit) -> Traits {
-  Traits {
-    habit,
-    startup: 10ms * @startup_ms,
-    per_byte: 1us * @per_byte_us,
-    per_read: 1ms * @per_read_ms,
-    reads_ahead: @reads_ahead,
-  }
-}
 
 test "a lasting habit is recognized under any workload" (workload: Workload) {
   expect judge(evidence_of(workload.with_habit(:block))) == :sleeps
