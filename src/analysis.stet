@@ -32,9 +32,7 @@ pub fn analyze(rounds: [Round]) -> Analysis {
     others_ns: fit.median(
       rounds.flat_map(round => Pace.all.map(pace => F64(round.at(pace).cpu_ns_outside(common))))
     ),
-    others_ran_in_watch: rounds.any(round => {
-      round.stall.watch_cpu_ns > common.sum(label => round.stall.spent_by(label).run.watch().cpu_ns)
-    }),
+    others_ran_in_watch: rounds.any(round => round.stall.watch().others_ran(common)),
   }
 }
 

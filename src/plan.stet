@@ -4,12 +4,12 @@
 pub type ArrivalCount = Int where it >= 16, "must be at least 16"
 
 pub type Pause =
-  | no_pause
   | settle(Duration)  // Lets startup finish.
   | gap(Duration)
   | stall(wind_down: Duration, watch: Duration)
+  | glance(Duration)  // Shows what each thread is doing after another pause.
 
-pub data Arrival { pause: Pause, end: Size }
+pub data Arrival { pauses: List<Pause> = [], end: Size }
 
 // What the measured part of a trial pauses for.
 pub type Rhythm = gapless | gaps(Duration) | one_stall(wind_down: Duration, watch: Duration)
@@ -42,46 +42,55 @@ pub fn Plan.new(size: Size, opening: Size, settle: Duration, count: Size, rhythm
   require opening >= opening_arrivals and 2 <= count <= size - opening
   claim result.size == size and result.arrivals.size == opening_arrivals + count
 
-  var arrivals: List<Arrival> = [
-    Arrival { pause: :no_pause, end: opening - 1 },
-    Arrival { pause: :no_pause, end: opening },
-  ]
+  var arrivals: List<Arrival> = [Arrival { end: opening - 1 }, Arrival { end: opening }]
   var end = opening
   for index in 0..count {
     invariant arrivals[arrivals.size - 1].end == end and size - end >= count - index
 
     end += (size - end) / (count - index)
-    pause: Pause = if index == 0 { :settle(settle) } else { rhythm.pause_before(index, count) }
-    arrivals.push(Arrival { pause, end })
+    pauses: List<Pause> = if index == 0 {
+      [:settle(settle)]
+    } else {
+      rhythm.pauses_before(index, count)
+    }
+
+    arrivals.push(Arrival { pauses, end })
   }
 
   Plan { size, arrivals }
 }
 
+// Adds a pause before an arrival, after any that it has.
+pub fn Plan.add_pause(edit self, index: Size, pause: Pause) {
+  require index < @arrivals.size
+
+  @arrivals[index].pauses.push(pause)
+}
+
 // The stall is in the middle, since a program that knows its input's length stops waiting at the
 // end.
-fn Rhythm.pause_before(self, index: Size, count: Size) -> Pause {
+fn Rhythm.pauses_before(self, index: Size, count: Size) -> List<Pause> {
   match self {
-    :gapless => :no_pause
-    :gaps(length) => :gap(length)
-    :one_stall(wind_down, watch) if index == count / 2 => :stall(wind_down, watch)
-    :one_stall(_, _) => :no_pause
+    :gapless => []
+    :gaps(length) => [:gap(length)]
+    :one_stall(wind_down, watch) if index == count / 2 => [:stall(wind_down, watch)]
+    :one_stall(_, _) => []
   }
 }
 
 test "the opening is followed by even arrivals, with a gap between each two" {
   expect Plan.new(20, 3, 1s, 3, :gaps(5ms)).arrivals == [
-    Arrival { pause: :no_pause, end: 2 },
-    Arrival { pause: :no_pause, end: 3 },
-    Arrival { pause: :settle(1s), end: 8 },
-    Arrival { pause: :gap(5ms), end: 14 },
-    Arrival { pause: :gap(5ms), end: 20 },
+    Arrival { end: 2 },
+    Arrival { end: 3 },
+    Arrival { pauses: [:settle(1s)], end: 8 },
+    Arrival { pauses: [:gap(5ms)], end: 14 },
+    Arrival { pauses: [:gap(5ms)], end: 20 },
   ]
 }
 
 test "a stall comes once, in the middle" {
-  pauses = Plan.new(100, 2, 1s, 4, :one_stall(2s, 3s)).arrivals.map(arrival => arrival.pause)
-  expect pauses[opening_arrivals..] == [:settle(1s), :no_pause, :stall(2s, 3s), :no_pause]
+  pauses = Plan.new(100, 2, 1s, 4, :one_stall(2s, 3s)).arrivals.map(arrival => arrival.pauses)
+  expect pauses[opening_arrivals..] == [[:settle(1s)], [], [:stall(2s, 3s)], []]
 }
 
 test "the opening is a small part of the recording" {

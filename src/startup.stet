@@ -21,7 +21,7 @@ fn was_at_work(round: Round, label: Label) -> Bool {
 // Whether no trial cost much more than one in which the thread was seen to finish.
 fn costs_no_more_for_waiting(round: Round, label: Label) -> Bool {
   finished = round.stall
-  if not finished.watch_of(label).came_to_rest() { return false }
+  if not finished.watch().at(label).came_to_rest() { return false }
 
   // The allowance for noise leaves out what came before the first read, which could dwarf a spin.
   spent = finished.spent_by(label)

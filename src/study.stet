@@ -83,10 +83,14 @@ fn run_trial(recording: [u8], settings: Settings, count: Size, rhythm: Rhythm) -
   trial.run(recording, planned, settings.patience)
 }
 
-// Returns the threads that can be compared, which are those that lasted in every trial.
+// Returns the threads that can be compared, which are those that lasted in every trial, and were
+// watched in every round.
 pub fn common_threads(rounds: [Round]) -> List<Label> {
   first = rounds.first() else return []
   first.burst.threads.keys().filter(label => {
-    rounds.all(round => Pace.all.all(pace => round.at(pace).threads.has(label)))
+    rounds.all(round => {
+      Pace.all.all(pace => round.at(pace).threads.has(label))
+        and round.stall.watched?.threads.has(label) == true
+    })
   })
 }

@@ -12,25 +12,41 @@ import ./subject { Ending, Outcome, Subject }
 pub data Label { name: Text, number: Size = 1 }
 
 pub data Times {
-  run: Duration = 0s,  // From the end of startup to the exit, including the two below.
+  startup: Duration = 0s,  // Until the program had taken the opening.
+  run: Duration = 0s,      // From the end of startup to the exit, including the two below.
   gaps: Duration = 0s,
   watch: Duration = 0s,
 }
 
 // What the threads did during one pause.
-pub data Glance { length: Duration, threads: Map<Label, Look> }
+pub data Glance {
+  after_bytes: Size,
+  length: Duration,
+  threads: Map<Label, Look>,
+  cpu_ns: Size,  // For all threads, whether or not they lasted.
+}
 
 // A thread that hadn't been started did nothing.
 pub fn Glance.at(self, label: Label) -> Look { @threads.get(label) else Look { length: @length } }
+
+// Whether any thread ran, besides these.
+pub fn Glance.others_ran(self, labels: [Label]) -> Bool {
+  @cpu_ns > labels.sum(label => @at(label).used.cpu_ns)
+}
+
+// Where a trial stalled, and which of its lasting threads were there all through the watch.
+pub data Watched { after_bytes: Size, threads: List<Label> }
 
 pub data Trial {
   opening_bytes: Size,
   bytes: Size,     // After the opening.
   arrivals: Size,  // After the opening.
   times: Times,
-  threads: Map<Label, Spent>,  // Those that lasted until the last arrival, and through any watch.
+  threads: Map<Label, Spent>,  // Those that lasted until the last arrival.
   watch_cpu_ns: Size,          // For all threads, whether or not they lasted.
-  settle: Glance,
+  settle: Glance,              // The first pause to let startup finish.
+  glances: List<Glance>,
+  watched: Watched?,
   outcome: Outcome,
 }
 
@@ -38,9 +54,15 @@ pub fn Trial.spent_by(self, label: Label) -> Spent {
   @threads.get(label) else panic("only threads that lasted in every trial are compared")
 }
 
-pub fn Trial.watch_of(self, label: Label) -> Look {
-  run = @spent_by(label).run
-  Look { length: @times.watch, used: run.watch(), ended_runnable: run.runnable_halves == 2 }
+pub fn Trial.watch(self) -> Glance {
+  watched = @watched else panic("only a stall has a watch")
+  var threads = Map<Label, Look>()
+  for label, spent in @threads {
+    ended_runnable = spent.run.runnable_halves == 2
+    threads[label] = Look { length: @times.watch, used: spent.run.watch(), ended_runnable }
+  }
+
+  Glance { after_bytes: watched.after_bytes, length: @times.watch, threads, cpu_ns: @watch_cpu_ns }
 }
 
 // What the program used beyond these threads' samples. The kernel's total leaves out children that
@@ -61,7 +83,7 @@ const shortest_nap = 20us
 const longest_nap = 1ms
 
 // A Glance whose threads have no labels yet. Its looks are in the order of the ledger's accounts.
-type RawGlance { length: Duration, looks: List<Look> }
+type RawGlance { after_bytes: Size, length: Duration, looks: List<Look> }
 
 fn RawGlance.labeled(self, positions: Map<Label, Size>) -> Glance {
   var threads = Map<Label, Look>()
@@ -69,15 +91,19 @@ fn RawGlance.labeled(self, positions: Map<Label, Size>) -> Glance {
     if @looks.get(position) is some(look) { threads[label] = look }
   }
 
-  Glance { length: @length, threads }
+  cpu_ns = @looks.sum(look => look.used.cpu_ns)
+  Glance { after_bytes: @after_bytes, length: @length, threads, cpu_ns }
 }
+
+type WatchStart { after_bytes: Size, sample: Size }
 
 type Recorder {
   ledger: Ledger,
   times: Times,
   run_started: MonotonicTime,
-  watch_sample: Size? = none,  // The sample with which the watch began.
+  watch_start: WatchStart? = none,
   settle: RawGlance? = none,
+  glances: List<RawGlance> = [],
 }
 
 pub fn run(recording: [u8], plan: Plan, patience: Duration) -> Trial {
@@ -102,13 +128,15 @@ pub fn run(recording: [u8], plan: Plan, patience: Duration) -> Trial {
   }
 
   start()
-  var recorder = Recorder { ledger: Ledger(), times: Times {}, run_started: Clock.monotonic() }
+  launched = Clock.monotonic()
+  var recorder = Recorder { ledger: Ledger(), times: Times {}, run_started: launched }
   var sent: Size = 0, last_arrival_sample: Size = 0
   for index, arrival in plan.arrivals {
     invariant sent == Subject.write.calls.sum(call => call.result else 0)
     invariant sent == if index == 0 { 0 } else { plan.arrivals[index - 1].end }
 
-    recorder.pause(arrival.pause)
+    if index == opening_arrivals { recorder.times.startup = Clock.monotonic() - launched }
+    for pause in arrival.pauses { recorder.pause(pause, sent) }
     if index == plan.arrivals.size - 1 {
       recorder.sample(:working)
       last_arrival_sample = recorder.ledger.samples
@@ -137,21 +165,23 @@ pub fn run(recording: [u8], plan: Plan, patience: Duration) -> Trial {
     ),
     watch_cpu_ns: recorder.ledger.accounts.sum(account => account.spent.run.watch().cpu_ns),
     settle: (recorder.settle else panic("every plan settles")).labeled(positions),
+    glances: recorder.glances.map(glance => glance.labeled(positions)),
+    watched: recorder.watched(positions),
     outcome: finish(),
   }
 }
 
-fn Recorder.pause(edit self, pause: Pause) {
+fn Recorder.pause(edit self, pause: Pause, sent: Size) {
   // The stretch in which input was queued is closed before any idle one begins.
   claim before Ledger.record(_, phase, _) {
     if phase.is_idle { Ledger.record(phase: :working) called }
   }
 
   match pause {
-    :no_pause => {}
     :settle(length) => {
       @sample(:startup)
-      @settle = @glance(length, :startup)
+      glance = @glance(length, :startup, sent)
+      if @settle is none { @settle = glance }
       @run_started = Clock.monotonic()
     }
     :gap(length) => {
@@ -161,9 +191,15 @@ fn Recorder.pause(edit self, pause: Pause) {
     :stall(wind_down, watch) => {
       @sample(:working)
       @times.gaps += @rest(wind_down, :gap)
-      @watch_sample = @ledger.samples
+      @watch_start = WatchStart { after_bytes: sent, sample: @ledger.samples }
       @times.watch += @rest(watch / 2, :early_watch)
       @times.watch += @rest(watch / 2, :late_watch)
+    }
+    :glance(length) => {
+      @sample(:working)
+      glance = @glance(length, :gap, sent)
+      @times.gaps += glance.length
+      @glances.push(glance)
     }
   }
 }
@@ -176,9 +212,9 @@ fn Recorder.rest(edit self, length: Duration, phase: Phase) -> Duration {
   Clock.monotonic() - began
 }
 
-fn Recorder.glance(edit self, planned: Duration, phase: Phase) -> RawGlance {
+fn Recorder.glance(edit self, planned: Duration, phase: Phase, after_bytes: Size) -> RawGlance {
   length = @rest(planned, phase)
-  RawGlance { length, looks: @ledger.latest_looks(length) }
+  RawGlance { after_bytes, length, looks: @ledger.latest_looks(length) }
 }
 
 fn Recorder.sample(edit self, phase: Phase) {
@@ -204,7 +240,7 @@ fn Recorder.sample_until_exit(edit self, patience: Duration) {
 fn Recorder.threads_lasting_until(self, last: Size) -> Map<Label, Size> {
   var threads = Map<Label, Size>(), namesakes = Map<Text, Size>()
   for position, account in @ledger.accounts {
-    if not account.lived_through(@watch_sample else last, last) { continue }
+    if not account.lived_through(last, last) { continue }
 
     edit number = namesakes.get_or_insert(account.name, 0)
     number += 1
@@ -212,6 +248,15 @@ fn Recorder.threads_lasting_until(self, last: Size) -> Map<Label, Size> {
   }
 
   threads
+}
+
+fn Recorder.watched(self, positions: Map<Label, Size>) -> Watched? {
+  WatchStart { after_bytes, sample } = try @watch_start
+  threads = positions.filter_map((label, position) => {
+    if @ledger.accounts[position].lived_through(sample, sample) { some(label) } else { none }
+  })
+
+  Watched { after_bytes, threads }
 }
 
 fn wait_until_drained(patience: Duration) {

@@ -1,5 +1,5 @@
 import sim
-import ./fake_helper { FakeHelper, Traits }
+import ./fake_helper { FakeHelper, Loader, Traits }
 import ./plan { Rhythm }
 
 fn recording_of(size: Size) -> List<u8> { List.filled_by(size, index => u8(index % 251)) }
@@ -53,4 +53,19 @@ test "a trial fails unless the program takes all its input and exits" {
 
 test "a program may exit as soon as it has the last byte" {
   expect trial_of(Traits { quits_after: 42 }, :gapless).threads.size == 1
+}
+
+test "a trial can pause before the first byte, where only a later thread is missed" {
+  var plan = Plan(42, 2, 100ms, 4, :gapless)
+  for pause in [Pause.settle(50ms), :glance(70ms), :stall(10ms, 1s)] { plan.add_pause(0, pause) }
+
+  sim.set_max_delay(0ms)
+  traits = Traits { habit: :spin(forever), loader: Loader { work: 5ms, waits_for_header: true } }
+  trial = with Subject = FakeHelper(traits) { run(recording_of(42), plan, 5s) }
+
+  helper = Label { name: "helper" }
+  expect [trial.settle, trial.glances[0], trial.watch()].map(
+    glance => (glance.after_bytes, glance.at(helper).used.cpu_ns / 1_000_000)
+  ) == [(0, 50), (0, 70), (0, 1000)]
+  expect trial.threads.size == 2 and trial.watched == Watched { after_bytes: 0, threads: [helper] }
 }
