@@ -32,7 +32,9 @@ pub fn analyze(rounds: [Round]) -> Analysis {
     others_ns: fit.median(
       rounds.flat_map(round => Pace.all.map(pace => F64(round.at(pace).cpu_ns_outside(common))))
     ),
-    others_ran_in_watch: rounds.any(round => round.stall.watch().others_ran(common)),
+    others_ran_in_watch: rounds.any(
+      round => round.stalls().any(stall => stall.watch().others_ran(common))
+    ),
   }
 }
 

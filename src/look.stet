@@ -3,6 +3,8 @@ import ./usage { Usage }
 
 pub data Look { length: Duration, used: Usage = Usage {}, ended_runnable: Bool = false }
 
+pub fn Look.is_quiet(self) -> Bool { @used == Usage {} and not @ended_runnable }
+
 // Whether it ran for `percent` of the time. A thread that never slept did, however little of a
 // processor it was given.
 pub fn Look.was_busy(self, percent: Int) -> Bool {
@@ -11,6 +13,21 @@ pub fn Look.was_busy(self, percent: Int) -> Bool {
 
 // Whether it clearly wasn't spinning.
 pub fn Look.came_to_rest(self) -> Bool { not @was_busy(percent: 75) }
+
+// Whether the thread waited in another way than it did in `watch`, which was at least as long.
+// The margins are wide, so that one habit doesn't differ from itself.
+pub fn Look.differs_from(self, watch: Look) -> Bool {
+  if watch.is_quiet() { return not @is_quiet() }
+  if watch.was_busy(percent: 90) { return @came_to_rest() }
+
+  // This look may have fallen inside one of the bursts of work that the watch saw.
+  burst_ns = watch.used.cpu_ns / max(watch.used.sleeps, 1)
+  if @was_busy(percent: 90) { return not fills(burst_ns, @length, percent: 80) }
+
+  // Wake-ups come in bunches too, so only a shortfall is measured against the watch's rate.
+  expected = i128(watch.used.sleeps) * @length.micros() / watch.length.micros()
+  expected >= 4 * (@used.sleeps + 1) or @used.sleeps >= 4 * (watch.used.sleeps + 1)
+}
 
 // Whether this much processor time is at least `percent` of `time`.
 pub fn fills(cpu_ns: Size, time: Duration, percent: Int) -> Bool {

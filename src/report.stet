@@ -3,14 +3,16 @@ import printf
 import unicode
 import ./analysis { Analysis, Finding }
 import ./study { Pace, Round }
-import ./trial { Label }
+import ./trial { Label, Trial }
 import ./verdict { Habit }
 
 pub fn summary(rounds: [Round], found: Analysis) -> Text {
   first = rounds[0].burst
   size = (first.opening_bytes + first.bytes).with_commas()
-  var text = "Replayed {size} bytes in {rounds.size} rounds of {Pace.all.size} trials. "
-  text += "Each time, the program {first.outcome.ending}.\n\n"
+  var text = "Replayed {size} bytes in {rounds.size} rounds of {Pace.all.size + 1} trials"
+  follow_ups = rounds.sum(round => round.follow_ups.size)
+  if follow_ups > 0 { text += ", and {follow_ups * 2} more for a closer look" }
+  text += ". Each time, the program {first.outcome.ending}.\n\n"
   text += costs_table(found.findings) + "\n"
   for finding in found.findings {
     if explanation(finding) is some(words) { text += "{thread_name(finding.label)} {words}.\n" }
@@ -88,25 +90,37 @@ pub fn trials(rounds: [Round]) -> Text {
   for label in study.common_threads(rounds) {
     for pace in Pace.all {
       for index, round in rounds {
-        trial = round.at(pace)
-        spent = trial.spent_by(label)
-        rows.push([
-          thread_name(label),
-          pace.name,
-          "{index + 1}",
-          "{trial.arrivals}",
-          time(F64((trial.times.gaps + trial.times.watch).micros()) * 1e3),
-          time(F64(spent.startup.cpu_ns)),
-          time(F64(spent.run.working.cpu_ns)),
-          time(F64(spent.run.idle().cpu_ns)),
-          "{spent.run.total().sleeps}",
-          "{spent.run.total().preemptions}",
-        ])
+        rows.push(trial_row(round.at(pace), label, pace.name, index))
+      }
+    }
+
+    for index, round in rounds { rows.push(trial_row(round.survey, label, "survey", index)) }
+    for index, round in rounds {
+      for follow_up in round.follow_ups {
+        place = follow_up.stall.watch().after_bytes
+        rows.push(trial_row(follow_up.gapless, label, "gapless", index))
+        rows.push(trial_row(follow_up.stall, label, "stall@{place}", index))
       }
     }
   }
 
   table_of(rows)
+}
+
+fn trial_row(trial: Trial, label: Label, pace: Str, round_index: Size) -> List<Text> {
+  spent = trial.spent_by(label)
+  [
+    thread_name(label),
+    pace,
+    "{round_index + 1}",
+    "{trial.arrivals}",
+    time(F64((trial.times.gaps + trial.times.watch).micros()) * 1e3),
+    time(F64(spent.startup.cpu_ns)),
+    time(F64(spent.run.working.cpu_ns)),
+    time(F64(spent.run.idle().cpu_ns)),
+    "{spent.run.total().sleeps}",
+    "{spent.run.total().preemptions}",
+  ]
 }
 
 // The first two columns are words, and the rest are numbers.

@@ -14,7 +14,7 @@ test "the table of trials has a line for each" {
   lines = trials(study_of(Traits { habit: :spin(3ms), startup: 40ms }))
     .lines()
     .map(line => line.words().list().join(" "))
-  expect lines.size == 11
+  expect lines.size == 13
   expect lines[8] == "helper drip 2 16 300 ms 43.0 ms 0 45.0 ms 15 0"
 }
 
@@ -22,7 +22,7 @@ fn summary_of(rounds: [Round]) -> Text { summary(rounds, analysis.analyze(rounds
 
 test "the whole summary, for a poller" {
   expect summary_of(study_of(Traits { habit: :poll(10ms, 30us), startup: 40ms })) == """
-    Replayed 1,801 bytes in 2 rounds of 5 trials. Each time, the program exited with code 0.
+    Replayed 1,801 bytes in 2 rounds of 6 trials. Each time, the program exited with code 0.
 
     thread  verdict  startup  per byte  per arrival  per idle second  wake-ups/s
     helper  polls    40.0 ms         0            0          3.00 ms       100.0

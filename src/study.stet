@@ -1,7 +1,8 @@
-// The experiment: several rounds, each with one trial at every pace.
+// The experiment: several rounds, each with one trial at every pace, and a survey of the other
+// places where the program may have to wait.
 import ./plan { ArrivalCount, Plan, Rhythm }
 import ./subject { Ending }
-import ./trial { Label, Trial }
+import ./trial { Glance, Label, Trial }
 
 pub type RoundCount = Int where it >= 2, "must be at least 2, so that trials can agree"
 
@@ -21,6 +22,25 @@ pub data Round {
   slow: Trial,    // A burst with gaps.
   drip: Trial,    // A stream with gaps.
   stall: Trial,   // A burst with one long pause.
+
+  // A stall only shows one place. This glances at the others, starting before the first byte.
+  survey: Trial,
+  follow_ups: List<FollowUp> = [],
+}
+
+// A stall at a place that stood out in the survey, and its gapless twin.
+pub data FollowUp { gapless: Trial, stall: Trial }
+
+pub fn Round.trials(self) -> List<Trial> {
+  var trials = Pace.all.map(pace => copy @at(pace))
+  trials.push(@survey)
+  trials + @follow_ups.flat_map(follow_up => [follow_up.gapless, follow_up.stall])
+}
+
+// The main one comes first.
+pub fn Round.stalls(self) -> List<Trial> {
+  var stalls: List<Trial> = [@stall]
+  stalls + @follow_ups.map(follow_up => follow_up.stall)
 }
 
 pub type Pace = burst | stream | slow | drip | stall
@@ -39,6 +59,7 @@ pub fn Round.at(self, pace: Pace) -> read Trial {
 pub data EndingsDiffer { first: Ending, later: Ending }
 
 const shortest_gap = 20ms
+const survey_arrivals = 5
 
 pub fn run(recording: [u8], settings: Settings, announce: fn(Int)) -> List<Round> {
   require settings.arrivals <= plan.most_arrivals(recording.size)
@@ -50,8 +71,8 @@ pub fn run(recording: [u8], settings: Settings, announce: fn(Int)) -> List<Round
     announce(index + 1)
     rounds.push(run_round(recording, settings))
     first = rounds[0].burst.outcome.ending
-    for pace in Pace.all {
-      later = rounds[index].at(pace).outcome.ending
+    for each_trial in rounds[index].trials() {
+      later = each_trial.outcome.ending
       if later != first { fail EndingsDiffer { first, later } }
     }
   }
@@ -71,26 +92,75 @@ fn run_round(recording: [u8], settings: Settings) -> Round {
   slow = run_trial(recording, settings, few, :gaps(idle + burst.times.run / few))
   drip = run_trial(recording, settings, many, :gaps(idle + stream.times.run / many))
 
-  // The program may have read ahead, but no backlog takes longer than the whole input does.
-  wind_down = settings.settle + burst.times.run * 2
-  stall = run_trial(recording, settings, few, :one_stall(wind_down, settings.watch))
-  Round { burst, stream, slow, drip, stall }
+  stall =
+    run_trial(recording, settings, few, :one_stall(wind_down(settings, burst), settings.watch))
+
+  // Startup takes as long as it takes, so it's timed. The first trial may have had cold caches.
+  startup = max(
+    max(stream.times.startup, slow.times.startup),
+    max(drip.times.startup, stall.times.startup),
+  ) * 2
+  survey = run_survey(recording, settings, startup)
+
+  var round = Round { burst, stream, slow, drip, stall, survey }
+  if round.survey_differs() and not round.survey.glances[0].is_quiet() {
+    round.follow_ups.push(run_follow_up(recording, settings, startup))
+  }
+
+  round
+}
+
+// The program may have read ahead, but no backlog takes longer than the whole input does.
+fn wind_down(settings: Settings, gapless: Trial) -> Duration {
+  settings.settle + gapless.times.run * 2
+}
+
+fn run_survey(recording: [u8], settings: Settings, startup: Duration) -> Trial {
+  var planned = plan_of(recording, settings, survey_arrivals, :gapless)
+  planned.add_pause(0, :settle(startup + settings.settle))
+  planned.add_pause(0, :glance(settings.watch))
+  trial.run(recording, planned, settings.patience)
+}
+
+fn run_follow_up(recording: [u8], settings: Settings, startup: Duration) -> FollowUp {
+  var planned = plan_of(recording, settings, survey_arrivals, :gapless)
+  gapless = trial.run(recording, planned, settings.patience)
+  planned.add_pause(0, :settle(startup))
+  planned.add_pause(0, :stall(wind_down(settings, gapless), settings.watch))
+  FollowUp { gapless, stall: trial.run(recording, planned, settings.patience) }
 }
 
 fn run_trial(recording: [u8], settings: Settings, count: Size, rhythm: Rhythm) -> Trial {
+  trial.run(recording, plan_of(recording, settings, count, rhythm), settings.patience)
+}
+
+fn plan_of(recording: [u8], settings: Settings, count: Size, rhythm: Rhythm) -> Plan {
   opening = plan.opening_bytes(recording.size, settings.arrivals)
-  planned = Plan(recording.size, opening, settings.settle, count, rhythm)
-  trial.run(recording, planned, settings.patience)
+  Plan(recording.size, opening, settings.settle, count, rhythm)
+}
+
+// Whether the survey saw anything that the main stall didn't.
+fn Round.survey_differs(self) -> Bool {
+  common = common_threads([self])
+  @survey.glances.any(glance => is_unexplained(glance, [@stall.watch()], common))
+}
+
+// Whether some thread did something in this glance that it did in none of the watches.
+fn is_unexplained(glance: Glance, watches: [Glance], common: [Label]) -> Bool {
+  common.any(label => watches.all(watch => glance.differs_from(watch, label)))
+    or (glance.others_ran(common) and not watches.any(watch => watch.others_ran(common)))
 }
 
 // Returns the threads that can be compared, which are those that lasted in every trial, and were
 // watched in every round.
 pub fn common_threads(rounds: [Round]) -> List<Label> {
   first = rounds.first() else return []
-  first.burst.threads.keys().filter(label => {
-    rounds.all(round => {
-      Pace.all.all(pace => round.at(pace).threads.has(label))
-        and round.stall.watched?.threads.has(label) == true
-    })
-  })
+  var common = first.burst.threads.keys()
+  for round in rounds {
+    for each_trial in round.trials() { common.retain(label => each_trial.threads.has(label)) }
+    watched = round.stalls().filter_map(stall => stall.watched).flat_map(seen => seen.threads)
+    common.retain(label => watched.has(label))
+  }
+
+  common
 }

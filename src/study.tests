@@ -1,10 +1,10 @@
-import ./fake_helper { FakeHelper, Traits, quick_settings, study_of }
+import ./fake_helper { FakeHelper, Stage, Traits, quick_settings, study_of }
 import ./subject { Outcome, Subject }
 
 test "every trial of every round gets the same bytes"
     with Subject = FakeHelper(Traits { pipe_size: 100 }) {
   _ = run(fake_helper.recording, quick_settings, _ => {})
-  expect Subject.received == List.filled(10, fake_helper.recording)
+  expect Subject.received == List.filled(12, fake_helper.recording)
 }
 
 test "the paces differ in their arrivals and pauses" {
@@ -32,4 +32,16 @@ test "a thread that one trial lacks isn't compared" {
   expect common_threads(rounds) == [Label { name: "helper" }]
   rounds[1].slow.threads = Map()
   expect common_threads(rounds) == []
+}
+
+fn places_followed_up(traits: Traits) -> List<Size> {
+  study_of(traits)[0].follow_ups.map(follow_up => follow_up.stall.watch().after_bytes)
+}
+
+test "the wait for the first byte gets a stall if it stands out, however long startup is" {
+  startup = each(0s, 10s)
+  stage = Stage { from: 0, to: 1, habit: :poll(900ms, 10us) }
+  expect places_followed_up(Traits { startup, stages: [stage] }) == [0]
+  expect places_followed_up(Traits { startup, habit: stage.habit }) == []
+  expect places_followed_up(Traits { startup }) == []
 }

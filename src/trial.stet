@@ -29,6 +29,13 @@ pub data Glance {
 // A thread that hadn't been started did nothing.
 pub fn Glance.at(self, label: Label) -> Look { @threads.get(label) else Look { length: @length } }
 
+pub fn Glance.is_quiet(self) -> Bool { @cpu_ns == 0 and @threads.all((_, look) => look.is_quiet()) }
+
+// A thread that's only started by the first bytes doesn't wait for them at all.
+pub fn Glance.differs_from(self, watch: Glance, label: Label) -> Bool {
+  (@after_bytes > 0 or @threads.has(label)) and @at(label).differs_from(watch.at(label))
+}
+
 // Whether any thread ran, besides these.
 pub fn Glance.others_ran(self, labels: [Label]) -> Bool {
   @cpu_ns > labels.sum(label => @at(label).used.cpu_ns)

@@ -19,7 +19,7 @@ expect_gone() {
 head -c 3000001 /dev/urandom > recording
 cksum < recording > expected
 expect_exit 0 bdn sh -c 'echo spoiled > recording; cksum >> sums'
-[ "$(wc -l < sums)" = 10 ]
+[ "$(wc -l < sums)" = 12 ]
 sort -u sums | diff expected -
 
 seq 1000 > recording
