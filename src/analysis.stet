@@ -5,7 +5,12 @@ import ./study { Pace, Round }
 import ./trial { Label }
 import ./verdict { Habit }
 
-pub data Finding { label: Label, by_round: List<Habit?>, costs: Costs }
+pub data Finding {
+  label: Label,
+  by_round: List<Habit?>,
+  costs: Costs,
+  after_bytes: Size?,  // Where it was at its worst, unless it waited in the same way throughout.
+}
 
 pub fn Finding.habit(self) -> Habit? {
   claim if result is some(habit) {
@@ -42,16 +47,19 @@ fn finding_for(label: Label, rounds: [Round], common: [Label]) -> Finding {
   // Each round is judged by itself, and none is left out of the agreement.
   claim result.by_round.size == rounds.size
   claim every index, round in rounds {
-    result.by_round[index] == verdict.judge_round(round, label, common)
+    result.by_round[index] == verdict.judge_round(round, label, common).habit
   }
 
-  var by_round = List<Habit?>(), fits = List<Costs>()
+  var by_round = List<Habit?>(), fits = List<Costs>(), places = List<Size>()
   for round in rounds {
-    by_round.push(verdict.judge_round(round, label, common))
-    fits.push(fit.costs(round, label, Evidence.of(round, label, common)))
+    judged = verdict.judge_round(round, label, common)
+    by_round.push(judged.habit)
+    fits.push(fit.costs(round, label, judged.found, Evidence.of(round, label, common)))
+    if not judged.is_throughout { places.push(judged.found.after_bytes) }
   }
 
-  Finding { label, by_round, costs: fit.typical(fits) }
+  after_bytes = if places.size == rounds.size { places.first() } else { none }
+  Finding { label, by_round, costs: fit.typical(fits), after_bytes }
 }
 
 pub table Conclusion | exit_code: u8 {

@@ -4,7 +4,8 @@
 // read. But every trial has the same input to work through, so work costs the same at any pace,
 // and only what a paused trial costs beyond its gapless twin can be waiting.
 //
-// A Run leaves out startup, so a thread's startup costs can't affect its evidence.
+// A Run leaves out startup, so a thread's startup costs can't affect its evidence. But startup
+// could spill into a stall before the first byte, so there it's counted as work, in both trials.
 import ./ledger { Run }
 import ./look
 import ./study { Round }
@@ -21,15 +22,36 @@ pub data Comparison {
   handed_over_ns: Size,
 }
 
-pub data Evidence { slow: Comparison, drip: Comparison, stall: Comparison }
+// About the wait at one place, which is where `stall` paused.
+pub data Evidence { after_bytes: Size, slow: Comparison, drip: Comparison, stall: Comparison }
   where slow.arrivals < drip.arrivals
 
+// About the main stall.
 pub fn Evidence.of(round: Round, label: Label, common: [Label]) -> Evidence {
   Evidence {
+    after_bytes: round.stall.watch().after_bytes,
     slow: compare(round.burst, round.slow, label, common),
     drip: compare(round.stream, round.drip, label, common),
     stall: compare(round.burst, round.stall, label, common),
   }
+}
+
+// About each place that had a stall, in the order of the recording.
+pub fn everywhere(round: Round, label: Label, common: [Label]) -> List<Evidence> {
+  main = Evidence.of(round, label, common)
+  var places: List<Evidence> = [main]
+  for follow_up in round.follow_ups {
+    after_bytes = follow_up.stall.watch().after_bytes
+    var stall = compare(follow_up.gapless, follow_up.stall, label, common)
+    if after_bytes == 0 {
+      stall.gapless = follow_up.gapless.spent_by(label).since_launch()
+      stall.paused = follow_up.stall.spent_by(label).since_launch()
+    }
+
+    places.push(Evidence { ..main, after_bytes, stall })
+  }
+
+  places.sorted_by(place => place.after_bytes)
 }
 
 fn compare(gapless: Trial, paused: Trial, label: Label, common: [Label]) -> Comparison {

@@ -4,7 +4,8 @@ const helper = Label { name: "helper" }
 
 fn costs_of(traits: Traits) -> Costs {
   round = study_of(traits)[0]
-  costs(round, helper, Evidence.of(round, helper, [helper]))
+  found = Evidence.of(round, helper, [helper])
+  costs(round, helper, found, found)
 }
 
 fn is_near(fitted_ns: F64, truth: Duration, within: Duration) -> Bool {

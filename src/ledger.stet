@@ -40,6 +40,9 @@ pub data Spent { startup: Usage = Usage {}, run: Run = Run {} }
 
 pub fn Spent.total(self) -> Usage { @startup.plus(@run.total()) }
 
+// The same, with startup counted as work.
+pub fn Spent.since_launch(self) -> Run { Run { ..@run, working: @run.working.plus(@startup) } }
+
 fn Spent.add(edit self, phase: Phase, used: Usage) {
   match phase {
     :startup => @startup = @startup.plus(used)

@@ -62,6 +62,12 @@ table verdict_name(habit: Habit?) -> Str {
 fn explanation(finding: Finding) -> Text? {
   costs = finding.costs
   share = "{(costs.per_second_ns / 1e7).to_fixed(2)}% of a processor"
+  idle = match finding.after_bytes {
+    none => "with nothing to read"
+    some(0) => "with nothing to read before the first byte"
+    some(bytes) => "with nothing to read after {bytes.with_commas()} bytes"
+  }
+
   spin = "stays busy for about {time(costs.spin_ns)} when its input runs out"
   habit = finding.habit() else {
     answers = finding.by_round.map(answer => verdict_name(answer)).join(", ")
@@ -71,10 +77,10 @@ fn explanation(finding: Finding) -> Text? {
   match habit {
     :sleeps => none
     :polls => {
-      polls = "wakes about every {time(1e9 / costs.wakeups_per_second)} with nothing to read, using {share}"
+      polls = "wakes about every {time(1e9 / costs.wakeups_per_second)} {idle}, using {share}"
       if costs.spin_ns > 0.0 { "{polls}. It also {spin}" } else { polls }
     }
-    :spins_endlessly => "keeps running with nothing to read, using {share}"
+    :spins_endlessly => "keeps running {idle}, using {share}"
     :spins_briefly => "{spin}, and then sleeps"
   }
 }

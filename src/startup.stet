@@ -26,7 +26,7 @@ fn costs_no_more_for_waiting(round: Round, label: Label) -> Bool {
   // The allowance for noise leaves out what came before the first read, which could dwarf a spin.
   spent = finished.spent_by(label)
   noise_ns = (spent.run.total().cpu_ns + finished.settle.at(label).used.cpu_ns) / 4
-  Pace.all.all(pace => {
-    round.at(pace).spent_by(label).total().cpu_ns <= spent.total().cpu_ns + noise_ns
+  round.trials().all(trial => {
+    trial.spent_by(label).total().cpu_ns <= spent.total().cpu_ns + noise_ns
   })
 }

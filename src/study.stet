@@ -139,6 +139,13 @@ fn plan_of(recording: [u8], settings: Settings, count: Size, rhythm: Rhythm) -> 
   Plan(recording.size, opening, settings.settle, count, rhythm)
 }
 
+// Whether the thread waited as it did in the main stall, wherever it had a whole watch.
+pub fn Round.waits_alike(self, label: Label) -> Bool {
+  main = @stall.watch()
+  not @survey.glances[0].differs_from(main, label)
+    and not @follow_ups.any(follow_up => follow_up.stall.watch().differs_from(main, label))
+}
+
 // Whether the survey saw anything that the main stall didn't.
 fn Round.survey_differs(self) -> Bool {
   common = common_threads([self])

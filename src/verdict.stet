@@ -8,12 +8,53 @@ import ./usage { Usage }
 
 pub type Habit = sleeps | polls | spins_endlessly | spins_briefly
 
-// What one round says, or none if it doesn't fit any habit.
-pub fn judge_round(round: Round, label: Label, common: [Label]) -> Habit? {
-  found = Evidence.of(round, label, common)
+// What one round says of a thread.
+pub data Judgment {
+  habit: Habit?,
+  found: Evidence,  // About the wait that was the worst.
+  is_throughout: Bool,
+}
+
+pub fn judge_round(round: Round, label: Label, common: [Label]) -> Judgment {
+  // A thread isn't said to sleep if it ran, woke or wanted to run while it waited for its first
+  // byte, or at any other glance.
+  claim if result.habit == :sleeps {
+    every glance in round.survey.glances {
+      glance.at(label).used == Usage {} and not glance.at(label).ended_runnable
+    }
+  }
+
+  main = Evidence.of(round, label, common)
+  worst = first_worst(evidence.everywhere(round, label, common))
+  is_throughout = judge(main) == judge(worst) and round.waits_alike(label)
+  found = if is_throughout { main } else { worst }
+
   habit = judge(found)
   seems_to_spin = habit is some(:spins_endlessly) or found.spin_ns() > 0
-  if seems_to_spin and startup.outlasts_settle(round, label) { none } else { habit }
+  may_be_startup = seems_to_spin and startup.outlasts_settle(round, label)
+  stirred =
+    habit is some(:sleeps) and not round.survey.glances.all(glance => glance.at(label).is_quiet())
+  Judgment { habit: if may_be_startup or stirred { none } else { habit }, found, is_throughout }
+}
+
+// A wait that fits no habit may be an endless spin, so a milder habit elsewhere doesn't excuse it.
+table severity(habit: Habit?) -> Int {
+  some(:sleeps)          => 0
+  some(:spins_briefly)   => 1
+  none                   => 2
+  some(:polls)           => 3
+  some(:spins_endlessly) => 4
+}
+
+fn first_worst(places: [Evidence]) -> Evidence {
+  require not places.is_empty()
+
+  var worst = places[0]
+  for place in places {
+    if severity(judge(place)) > severity(judge(worst)) { worst = place }
+  }
+
+  worst
 }
 
 // What one stall says, or none if it doesn't fit any habit.
