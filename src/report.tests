@@ -72,3 +72,22 @@ test "the wait before the first byte is judged, and gives the idle figures" {
 }
 
 fn row_in(summary: Str) -> Text { summary.lines()[3].words().list().join(" ") }
+
+test "an endless spin in one stage is neither brief nor startup" {
+  quarter = fake_helper.recording.size / 4
+  early = summary_of(study_of(Traits {
+    startup: 1ms,
+    stages: [Stage { from: 0, to: quarter, habit: :spin(forever) }],
+  }))
+
+  expect row_in(early) == "helper spins endlessly 1.00 ms 0 0 1.00 s 0.0"
+  expect early.contains("keeps running with nothing to read before the first byte, using")
+
+  late = summary_of(study_of(Traits {
+    startup: 1ms,
+    stages: [Stage { from: 3 * quarter, to: 5000, habit: :spin(forever) }],
+  }))
+
+  expect row_in(late) == "helper spins endlessly 1.00 ms 0 0 1.00 s 0.0"
+  expect late.contains("keeps running with nothing to read after 1,461 bytes, using")
+}

@@ -19,3 +19,12 @@ expect_match out '^bash wakes .* before the first byte'
 
 expect_exit 0 stage 0 0 :
 expect_match out '^bash +sleeps '
+
+# Its startup, of a few milliseconds, isn't swollen by the 100 ms that it spins while it settles.
+expect_exit 1 stage 0 250 :
+expect_match out '^bash +spins endlessly +(0|[0-9.]+ us|1?[0-9]\.[0-9]+ ms) '
+expect_match out '^bash keeps running .* before the first byte'
+
+expect_exit 1 stage 750 2000 :
+expect_match out '^bash +spins endlessly '
+expect_match out '^bash keeps running .* after (7[5-9]|[89][0-9])[0-9] bytes'
