@@ -73,3 +73,33 @@ test "the verdict is the worse of the wait for the first byte and the later ones
 
   expect finding.habit()?.name == Way.all[max(Int(first), Int(later))].name
 }
+
+// The recording has 1,801 bytes.
+const quarter = 451
+type StageStart = Int where 0 <= it <= 1801 - quarter
+
+test "an endless spin in any quarter is found there, and isn't shown as startup" (
+  from: StageStart,
+  more_bytes: u8,
+  elsewhere: Way,
+  workload: Workload,
+) {
+  stage = Stage { from, to: from + quarter + more_bytes, habit: :spin(forever) }
+  traits = Traits {
+    ..workload.with_habit(acted_out(elsewhere)),
+    reads_ahead: false,
+    stages: [stage],
+  }
+
+  finding = finding_of("helper", traits)
+  expect finding.habit() == :spins_endlessly and finding.costs.per_second_ns == 1e9
+
+  if elsewhere is :spins_endlessly {
+    expect finding.after_bytes is none
+  } else {
+    expect finding.after_bytes is some(bytes) and stage.from <= bytes < stage.to
+    expect (finding.after_bytes == 0) == (from == 0)
+  }
+
+  expect (finding.costs.startup_ns / 1e6 - F64(traits.startup.ms())).abs() <= 2.0
+}
