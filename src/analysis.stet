@@ -1,5 +1,4 @@
 // Turns the rounds' measurements into a finding for each thread.
-import ./evidence { Evidence }
 import ./fit { Costs }
 import ./study { Pace, Round }
 import ./trial { Label }
@@ -54,7 +53,7 @@ fn finding_for(label: Label, rounds: [Round], common: [Label]) -> Finding {
   for round in rounds {
     judged = verdict.judge_round(round, label, common)
     by_round.push(judged.habit)
-    fits.push(fit.costs(round, label, judged.found, Evidence.of(round, label, common)))
+    fits.push(fit.costs(round, label, judged.found, judged.is_throughout))
     if not judged.is_throughout { places.push(judged.found.after_bytes) }
   }
 

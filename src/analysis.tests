@@ -32,7 +32,7 @@ fn finding_of(name: Str, traits: Traits) -> Finding {
 }
 
 // In tenths of a second. Work that fills every trial can't be told from an endless spin.
-type LoadTime = Int where 0 <= it <= 24
+type LoadTime = Int where 0 <= it <= 29
 
 test "startup is never called spinning, wherever it ends" (
   tenths: LoadTime,

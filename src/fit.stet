@@ -19,8 +19,12 @@ pub data Costs {
   spin_ns: F64,
 }
 
-// The idle figures come from `found`, and `settling` shows how the thread waits after the opening.
-pub fn costs(round: Round, label: Label, found: Evidence, settling: Evidence) -> Costs {
+// The idle figures come from `found`, which may not be how the thread waits throughout.
+pub fn costs(round: Round, label: Label, found: Evidence, is_throughout: Bool) -> Costs {
+  watch_seconds = found.stall.times.watch.float_seconds()
+  per_second_ns = F64(found.steady_ns()) / watch_seconds
+  spin_ns = F64(found.spin_ns())
+
   (for_bytes, per_arrival_ns) = line_through(
     (F64(round.burst.arrivals), F64(found.slow.gapless.total().cpu_ns)),
     (F64(round.stream.arrivals), F64(found.drip.gapless.total().cpu_ns)),
@@ -33,9 +37,17 @@ pub fn costs(round: Round, label: Label, found: Evidence, settling: Evidence) ->
     opening = per_byte_ns * F64(trial.opening_bytes) + per_arrival_ns * F64(opening_arrivals)
 
     // The work on the opening's last byte takes up some of the time that's allowed for settling.
-    idle_seconds =
-      max(trial.settle.length.float_seconds() - (per_arrival_ns + per_byte_ns) / 1e9, 0.0)
-    waiting = per_second_ns(settling) * idle_seconds + F64(settling.spin_ns())
+    last_byte_ns = per_arrival_ns + per_byte_ns
+    idle_seconds = max(trial.settle.length.float_seconds() - last_byte_ns / 1e9, 0.0)
+
+    // If it waits in stages, then only the survey shows what waiting here costs. It lets startup
+    // finish before the opening.
+    waiting = if is_throughout {
+      per_second_ns * idle_seconds + spin_ns
+    } else {
+      max(F64(round.survey.settle.at(label).used.cpu_ns) - last_byte_ns, 0.0)
+    }
+
     max(F64(trial.spent_by(label).startup.cpu_ns) - opening - waiting, 0.0)
   })
 
@@ -43,14 +55,11 @@ pub fn costs(round: Round, label: Label, found: Evidence, settling: Evidence) ->
     startup_ns: median(startups),
     per_byte_ns,
     per_arrival_ns,
-    per_second_ns: per_second_ns(found),
-    wakeups_per_second: F64(found.stall.paused.watch().sleeps) / watch_seconds(found),
-    spin_ns: F64(found.spin_ns()),
+    per_second_ns,
+    wakeups_per_second: F64(found.stall.paused.watch().sleeps) / watch_seconds,
+    spin_ns,
   }
 }
-
-fn watch_seconds(found: Evidence) -> F64 { found.stall.times.watch.float_seconds() }
-fn per_second_ns(found: Evidence) -> F64 { F64(found.steady_ns()) / watch_seconds(found) }
 
 // Returns the intercept and slope of the least-squares line for two points, given that neither is
 // negative. Noise could otherwise make a small cost come out below zero.

@@ -4,8 +4,7 @@ const helper = Label { name: "helper" }
 
 fn costs_of(traits: Traits) -> Costs {
   round = study_of(traits)[0]
-  found = Evidence.of(round, helper, [helper])
-  costs(round, helper, found, found)
+  costs(round, helper, Evidence.of(round, helper, [helper]), is_throughout: true)
 }
 
 fn is_near(fitted_ns: F64, truth: Duration, within: Duration) -> Bool {

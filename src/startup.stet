@@ -3,7 +3,7 @@
 // The gapless trials can end before such work does, so it seems to be what the pauses cost. But
 // it's done once, whereas a spin costs more the longer and the more often the thread waits.
 import ./study { Pace, Round }
-import ./trial { Label }
+import ./trial { Label, Trial }
 
 // Whether the thread was still at work after --settle, on something that it only did once.
 pub fn outlasts_settle(round: Round, label: Label) -> Bool {
@@ -20,8 +20,8 @@ fn was_at_work(round: Round, label: Label) -> Bool {
 
 // Whether no trial cost much more than one in which the thread was seen to finish.
 fn costs_no_more_for_waiting(round: Round, label: Label) -> Bool {
-  finished = round.stall
-  if not finished.watch().at(label).came_to_rest() { return false }
+  finished = finishing_trials(round, label).min_by(trial => trial.spent_by(label).total().cpu_ns)
+    else return false
 
   // The allowance for noise leaves out what came before the first read, which could dwarf a spin.
   spent = finished.spent_by(label)
@@ -29,4 +29,18 @@ fn costs_no_more_for_waiting(round: Round, label: Label) -> Bool {
   round.trials().all(trial => {
     trial.spent_by(label).total().cpu_ns <= spent.total().cpu_ns + noise_ns
   })
+}
+
+fn finishing_trials(round: Round, label: Label) -> List<Trial> {
+  var trials = round.stalls_in_recording().filter(stall => {
+    run = stall.spent_by(label).run
+    stopped_near_the_end = run.early_watch.sleeps == 0 and run.runnable_halves == 1
+    stall.watch().at(label).came_to_rest() or stopped_near_the_end
+  })
+
+  if round.survey.glances.last() is some(last) and last.at(label).came_to_rest() {
+    trials.push(round.survey)
+  }
+
+  trials
 }

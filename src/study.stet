@@ -1,6 +1,6 @@
 // The experiment: several rounds, each with one trial at every pace, and a survey of the other
 // places where the program may have to wait.
-import ./plan { ArrivalCount, Plan, Rhythm }
+import ./plan { ArrivalCount, Plan, Rhythm, opening_arrivals }
 import ./subject { Ending }
 import ./trial { Glance, Label, Trial }
 
@@ -23,7 +23,8 @@ pub data Round {
   drip: Trial,    // A stream with gaps.
   stall: Trial,   // A burst with one long pause.
 
-  // A stall only shows one place. This glances at the others, starting before the first byte.
+  // A stall only shows one place. This glances at the others, first before the first byte, and
+  // then before each arrival.
   survey: Trial,
   follow_ups: List<FollowUp> = [],
 }
@@ -59,6 +60,9 @@ pub fn Round.at(self, pace: Pace) -> read Trial {
 pub data EndingsDiffer { first: Ending, later: Ending }
 
 const shortest_gap = 20ms
+
+// The survey glances before each of these, so any quarter of the recording has a glance well
+// inside it.
 const survey_arrivals = 5
 
 pub fn run(recording: [u8], settings: Settings, announce: fn(Int)) -> List<Round> {
@@ -100,14 +104,25 @@ fn run_round(recording: [u8], settings: Settings) -> Round {
     max(stream.times.startup, slow.times.startup),
     max(drip.times.startup, stall.times.startup),
   ) * 2
-  survey = run_survey(recording, settings, startup)
+  backlog = min(burst.times.run, stream.times.run)
+  survey = run_survey(recording, settings, startup, backlog)
 
   var round = Round { burst, stream, slow, drip, stall, survey }
-  if round.survey_differs() and not round.survey.glances[0].is_quiet() {
-    round.follow_ups.push(run_follow_up(recording, settings, startup))
+  add_follow_ups(edit round, recording, settings, startup)
+  round
+}
+
+fn add_follow_ups(edit round: Round, recording: [u8], settings: Settings, startup: Duration) {
+  common = common_threads([round])
+  if round.needs_stall_before_first_byte(common) {
+    round.follow_ups.push(run_follow_up(recording, settings, 0, startup))
   }
 
-  round
+  for index in 0..survey_arrivals {
+    if is_unexplained(round.survey.glances[1 + index], round.watches_in_recording(), common) {
+      round.follow_ups.push(run_follow_up(recording, settings, opening_arrivals + index, startup))
+    }
+  }
 }
 
 // The program may have read ahead, but no backlog takes longer than the whole input does.
@@ -115,18 +130,30 @@ fn wind_down(settings: Settings, gapless: Trial) -> Duration {
   settings.settle + gapless.times.run * 2
 }
 
-fn run_survey(recording: [u8], settings: Settings, startup: Duration) -> Trial {
-  var planned = plan_of(recording, settings, survey_arrivals, :gapless)
+// The survey has to take less time than the five trials before it. So its glances in the recording
+// are short, and it allows less for a backlog. A false alarm only costs a follow-up.
+fn run_survey(recording: [u8], settings: Settings, startup: Duration, backlog: Duration) -> Trial {
+  var planned = plan_of(recording, settings, survey_arrivals, :gaps(settings.settle + backlog))
+  planned.add_pause(opening_arrivals, :gap(backlog))
   planned.add_pause(0, :settle(startup + settings.settle))
   planned.add_pause(0, :glance(settings.watch))
+
+  glance = min(shortest_gap * (settings.arrivals / 8), settings.watch)
+  for index in 0..survey_arrivals { planned.add_pause(opening_arrivals + index, :glance(glance)) }
   trial.run(recording, planned, settings.patience)
 }
 
-fn run_follow_up(recording: [u8], settings: Settings, startup: Duration) -> FollowUp {
+// Stalls before one of the survey's arrivals.
+fn run_follow_up(
+  recording: [u8],
+  settings: Settings,
+  arrival: Size,
+  startup: Duration,
+) -> FollowUp {
   var planned = plan_of(recording, settings, survey_arrivals, :gapless)
   gapless = trial.run(recording, planned, settings.patience)
-  planned.add_pause(0, :settle(startup))
-  planned.add_pause(0, :stall(wind_down(settings, gapless), settings.watch))
+  if arrival == 0 { planned.add_pause(0, :settle(startup)) }
+  planned.add_pause(arrival, :stall(wind_down(settings, gapless), settings.watch))
   FollowUp { gapless, stall: trial.run(recording, planned, settings.patience) }
 }
 
@@ -146,10 +173,19 @@ pub fn Round.waits_alike(self, label: Label) -> Bool {
     and not @follow_ups.any(follow_up => follow_up.stall.watch().differs_from(main, label))
 }
 
-// Whether the survey saw anything that the main stall didn't.
-fn Round.survey_differs(self) -> Bool {
-  common = common_threads([self])
-  @survey.glances.any(glance => is_unexplained(glance, [@stall.watch()], common))
+// A thread that's active there gets its idle figures from there, unless it's the same throughout.
+fn Round.needs_stall_before_first_byte(self, common: [Label]) -> Bool {
+  not @survey.glances[0].is_quiet()
+    and @survey.glances.any(glance => is_unexplained(glance, [@stall.watch()], common))
+}
+
+// These are the ones that come after startup, even if the header sets some of it off.
+pub fn Round.stalls_in_recording(self) -> List<Trial> {
+  @stalls().filter(stall => stall.watch().after_bytes > 0)
+}
+
+pub fn Round.watches_in_recording(self) -> List<Glance> {
+  @stalls_in_recording().map(stall => stall.watch())
 }
 
 // Whether some thread did something in this glance that it did in none of the watches.

@@ -1,4 +1,4 @@
-import ./fake_helper { FakeHelper, Stage, Traits, quick_settings, study_of }
+import ./fake_helper { FakeHelper, Stage, Traits, Workload, quick_settings, study_of }
 import ./subject { Outcome, Subject }
 
 test "every trial of every round gets the same bytes"
@@ -44,4 +44,51 @@ test "the wait for the first byte gets a stall if it stands out, however long st
   expect places_followed_up(Traits { startup, stages: [stage] }) == [0]
   expect places_followed_up(Traits { startup, habit: stage.habit }) == []
   expect places_followed_up(Traits { startup }) == []
+}
+
+test "a stage gets one stall, however many glances it covers" {
+  spin: fake_helper.Habit = :spin(forever)
+  expect places_followed_up(Traits { stages: [Stage { from: 1000, to: 1801, habit: spin }] })
+    == [1121]
+  expect places_followed_up(Traits { stages: [Stage { from: 0, to: 1400, habit: spin }] })
+    == [0, 1461]
+}
+
+test "every quarter of any recording has a glance in it" (extra_bytes: u32, extra_arrivals: u8) {
+  arrivals = 16 + Int(extra_arrivals)
+  size = arrivals + opening_arrivals + extra_bytes
+  planned = Plan(size, plan.opening_bytes(size, arrivals), 1s, survey_arrivals, :gapless)
+  var previous = 0
+  for arrival in planned.arrivals[opening_arrivals - 1..] {
+    expect (arrival.end - previous) * 4 < size
+    previous = arrival.end
+  }
+}
+
+test "a helper that waits in one way throughout takes at most twice as long as five trials" (
+  workload: Workload,
+) {
+  habit: fake_helper.Habit = each(
+    :block,
+    :poll(50ms, 20us),
+    :poll(900ms, 20us),
+    :poll(1ms, 950us),
+    :spin(5ms),
+    :spin(450ms),
+    :spin(forever),
+  )
+  traits = Traits { ..workload.with_habit(habit), reads_ahead: false }
+  settings = Settings { ..quick_settings, settle: each(500ms, 20s), watch: each(2s, 20s) }
+
+  began = Clock.monotonic()
+  rounds = study_of(traits, settings)
+  var five_trials = 0s
+  for round in rounds {
+    for pace in Pace.all {
+      each_trial = round.at(pace)
+      five_trials += each_trial.times.startup + each_trial.settle.length + each_trial.times.run
+    }
+  }
+
+  expect Clock.monotonic() - began <= five_trials * 2
 }

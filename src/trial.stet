@@ -51,7 +51,7 @@ pub data Trial {
   times: Times,
   threads: Map<Label, Spent>,  // Those that lasted until the last arrival.
   watch_cpu_ns: Size,          // For all threads, whether or not they lasted.
-  settle: Glance,              // The first pause to let startup finish.
+  settle: Glance,              // The pause after the opening.
   glances: List<Glance>,
   watched: Watched?,
   outcome: Outcome,
@@ -187,8 +187,7 @@ fn Recorder.pause(edit self, pause: Pause, sent: Size) {
   match pause {
     :settle(length) => {
       @sample(:startup)
-      glance = @glance(length, :startup, sent)
-      if @settle is none { @settle = glance }
+      @settle = @glance(length, :startup, sent)
       @run_started = Clock.monotonic()
     }
     :gap(length) => {

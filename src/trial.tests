@@ -64,8 +64,8 @@ test "a trial can pause before the first byte, where only a later thread is miss
   trial = with Subject = FakeHelper(traits) { run(recording_of(42), plan, 5s) }
 
   helper = Label { name: "helper" }
-  expect [trial.settle, trial.glances[0], trial.watch()].map(
+  expect [trial.glances[0], trial.watch(), trial.settle].map(
     glance => (glance.after_bytes, glance.at(helper).used.cpu_ns / 1_000_000)
-  ) == [(0, 50), (0, 70), (0, 1000)]
+  ) == [(0, 70), (0, 1000), (2, 100)]
   expect trial.threads.size == 2 and trial.watched == Watched { after_bytes: 0, threads: [helper] }
 }

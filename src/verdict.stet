@@ -24,6 +24,16 @@ pub fn judge_round(round: Round, label: Label, common: [Label]) -> Judgment {
     }
   }
 
+  // A thread that was seen to spin endlessly anywhere isn't said to do anything milder.
+  claim if result.habit is some(habit) and habit is not :spins_endlessly {
+    every place in evidence.everywhere(round, label, common) { judge(place) != :spins_endlessly }
+  }
+
+  // It only sleeps if it sleeps at every stall.
+  claim if result.habit == :sleeps {
+    every place in evidence.everywhere(round, label, common) { judge(place) == :sleeps }
+  }
+
   main = Evidence.of(round, label, common)
   worst = first_worst(evidence.everywhere(round, label, common))
   is_throughout = judge(main) == judge(worst) and round.waits_alike(label)
@@ -48,6 +58,7 @@ table severity(habit: Habit?) -> Int {
 
 fn first_worst(places: [Evidence]) -> Evidence {
   require not places.is_empty()
+  claim every place in places { severity(judge(place)) <= severity(judge(result)) }
 
   var worst = places[0]
   for place in places {
