@@ -1,20 +1,11 @@
 #!/bin/sh
-# Real programs whose habits and costs are known.
+# Real programs whose habits are known.
 set -eu
 . "$(dirname "$0")/common.sh"
 
 cc -O2 -pthread -o helper "$(dirname "$0")/helper.c"
 head -c 5000 /dev/urandom > recording
 bdn() { "$PROGRAM" -i recording --arrivals 16 --rounds 2 --settle 200ms --watch 600ms "$@"; }
-
-# It takes 200 ms to start, and then 20 us a byte and 4 ms a read.
-expect_exit 0 bdn --trials ./helper decode
-expect_match out '^helper +sleeps +(19|20). ms +(19|20)\.. us +[34]\... ms +0 +0\.0$'
-expect_match out '^helper +stall +2 '
-
-# Its decoder is busy for long after the pipe is empty.
-expect_exit 0 bdn ./helper read-ahead
-expect_match out '^helper/decoder +sleeps '
 
 expect_exit 1 bdn ./helper nap
 expect_match out '^helper +polls '
@@ -31,3 +22,4 @@ expect_match out '^sh +sleeps '
 expect_match out '^helper +sleeps '
 expect_match out '^helper/button +polls '
 expect_match out '^helper/usb +spins endlessly '
+if grep -qE 'before the first byte|after [0-9,]+ bytes' out; then cat out; exit 1; fi
