@@ -103,3 +103,31 @@ test "an endless spin in any quarter is found there, and isn't shown as startup"
 
   expect (finding.costs.startup_ns / 1e6 - F64(traits.startup.ms())).abs() <= 2.0
 }
+
+// In hundredths of a second, from just over --settle to where the survey's last glance begins.
+type LongLoadTime = Int where 51 <= it <= 515
+
+test "work at launch that outlasts --settle is undecided, by however much" (
+  hundredths: LongLoadTime,
+  naps: Bool,
+  per_byte_us: u8,
+  main_startup_ms: u8,
+) {
+  // The time to settle starts when the 101 bytes of the opening have been taken.
+  (startup, per_byte) = (10ms * main_startup_ms, 1us * per_byte_us)
+  loader = Loader { work: startup + per_byte * 101 + 10ms * hundredths, naps }
+  finding = finding_of("helper/loader", Traits { loader, startup, per_byte })
+  expect finding.by_round == [none, none]
+}
+
+test "so is startup that comes after the first read, even if the helper waits for it" {
+  traits = Traits { startup: each(600ms, 10s), reads_ahead: true, per_byte: each(0s, 1ms) }
+  expect finding_of("helper", traits).by_round == [none, none]
+}
+
+test "but not the work on a long opening" {
+  expect finding_of("helper", Traits { per_read: 2s }).habit() == :sleeps
+  expect finding_of("helper", Traits { per_read: 2s, habit: :poll(50ms, 20us) }).habit() == :polls
+  expect finding_of("helper", Traits { per_read: 400ms, habit: :spin(300ms) }).habit()
+    == :spins_briefly
+}

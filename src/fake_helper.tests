@@ -14,6 +14,7 @@ pub data Stage { from: Size, to: Size, habit: Habit }
 pub data Loader {
   work: Duration,
   waits_for_header: Bool = false,  // Otherwise it's started at launch.
+  naps: Bool = false,              // It rests for half of every 10 ms while it works.
   then_polls: Bool = false,        // Otherwise it sleeps for good.
 }
 
@@ -125,13 +126,14 @@ fn State.read_loader(self, traits: Traits) -> Reading? {
   age = @now - (try @loader_started)
   work = min(age, loader.work)
   polls = if loader.then_polls { (age - work) / 20ms } else { 0 }
+  naps = if loader.naps { work / 10ms } else { 0 }
   is_working = age < loader.work
   Reading {
     id: 99,
     name: "helper/loader",
     usage: Usage {
-      cpu_ns: (work + 10us * polls).micros() * 1000,
-      sleeps: if is_working { 0 } else { polls + 1 },
+      cpu_ns: ((if loader.naps { work / 2 } else { work }) + 10us * polls).micros() * 1000,
+      sleeps: naps + if is_working { 0 } else { polls + 1 },
     },
     state: if is_working { :runnable } else { :blocked },
   }

@@ -11,14 +11,11 @@ pub fn Look.was_busy(self, percent: Int) -> Bool {
   (@ended_runnable and @used.sleeps == 0) or fills(@used.cpu_ns, @length, percent)
 }
 
-// Whether it clearly wasn't spinning.
-pub fn Look.came_to_rest(self) -> Bool { not @was_busy(percent: 75) }
-
 // Whether the thread waited in another way than it did in `watch`, which was at least as long.
 // The margins are wide, so that one habit doesn't differ from itself.
 pub fn Look.differs_from(self, watch: Look) -> Bool {
   if watch.is_quiet() { return not @is_quiet() }
-  if watch.was_busy(percent: 90) { return @came_to_rest() }
+  if watch.was_busy(percent: 90) { return not @was_busy(percent: 75) }
 
   // This look may have fallen inside one of the bursts of work that the watch saw.
   burst_ns = watch.used.cpu_ns / max(watch.used.sleeps, 1)
@@ -26,6 +23,7 @@ pub fn Look.differs_from(self, watch: Look) -> Bool {
 
   // Wake-ups come in bunches too, so only a shortfall is measured against the watch's rate.
   expected = i128(watch.used.sleeps) * @length.micros() / watch.length.micros()
+  if @is_quiet() { return expected >= 2 }
   expected >= 4 * (@used.sleeps + 1) or @used.sleeps >= 4 * (watch.used.sleeps + 1)
 }
 

@@ -5,16 +5,28 @@
 import ./study { Pace, Round }
 import ./trial { Label, Trial }
 
-// Whether the thread was still at work after --settle, on something that it only did once.
-pub fn outlasts_settle(round: Round, label: Label) -> Bool {
-  was_at_work(round, label) and costs_no_more_for_waiting(round, label)
+// Startup may wait for a disk or a device much of the time. Few pollers are this busy.
+const busy_percent = 25
+
+// Whether the thread was still at work after --settle, on something that it only did once. That may
+// just be the work on the opening, which only matters if it would be taken for a spin.
+pub fn outlasts_settle(round: Round, label: Label, seems_to_spin: Bool) -> Bool {
+  was_at_work(round, label)
+    and costs_no_more_for_waiting(round, label)
+    and (seems_to_spin or ignores_input(round, label))
 }
 
-// A poller may happen to be runnable, but is seldom this busy as well.
+// Whether the work was out of step with the input in the survey, where that came much later.
+fn ignores_input(round: Round, label: Label) -> Bool {
+  watch = round.stall.watch()
+  not round.survey.settle.at(label).was_busy(busy_percent)
+    or round.survey.glances.any(glance => glance.differs_from(watch, label))
+}
+
 fn was_at_work(round: Round, label: Label) -> Bool {
   Pace.all.any(pace => {
     settling = round.at(pace).settle.at(label)
-    settling.ended_runnable and settling.was_busy(percent: 25)
+    settling.ended_runnable and settling.was_busy(busy_percent)
   })
 }
 
@@ -35,10 +47,10 @@ fn finishing_trials(round: Round, label: Label) -> List<Trial> {
   var trials = round.stalls_in_recording().filter(stall => {
     run = stall.spent_by(label).run
     stopped_near_the_end = run.early_watch.sleeps == 0 and run.runnable_halves == 1
-    stall.watch().at(label).came_to_rest() or stopped_near_the_end
+    not stall.watch().at(label).was_busy(busy_percent) or stopped_near_the_end
   })
 
-  if round.survey.glances.last() is some(last) and last.at(label).came_to_rest() {
+  if round.survey.glances.last() is some(last) and not last.at(label).was_busy(busy_percent) {
     trials.push(round.survey)
   }
 

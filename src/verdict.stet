@@ -41,7 +41,7 @@ pub fn judge_round(round: Round, label: Label, common: [Label]) -> Judgment {
 
   habit = judge(found)
   seems_to_spin = habit is some(:spins_endlessly) or found.spin_ns() > 0
-  may_be_startup = seems_to_spin and startup.outlasts_settle(round, label)
+  may_be_startup = startup.outlasts_settle(round, label, seems_to_spin)
   stirred =
     habit is some(:sleeps) and not round.survey.glances.all(glance => glance.at(label).is_quiet())
   Judgment { habit: if may_be_startup or stirred { none } else { habit }, found, is_throughout }
