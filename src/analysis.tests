@@ -131,3 +131,44 @@ test "but not the work on a long opening" {
   expect finding_of("helper", Traits { per_read: 400ms, habit: :spin(300ms) }).habit()
     == :spins_briefly
 }
+
+test "a backlog that was read ahead neither hides a stage nor looks like one" (
+  from: StageStart,
+  per_byte_us: u8,
+  per_read_ms: u8,
+) {
+  way: Way = each(:sleeps, :polls, :spins_endlessly)
+  uniform = Traits {
+    habit: acted_out(way),
+    reads_ahead: true,
+    per_byte: 10us * per_byte_us,
+    per_read: 1ms * per_read_ms,
+  }
+
+  finding = finding_of("helper", uniform)
+  expect finding.habit()?.name == way.name and finding.after_bytes is none
+
+  stage = Stage { from, to: from + quarter, habit: :spin(forever) }
+  expect finding_of("helper", Traits { ..uniform, stages: [stage] }).habit() == :spins_endlessly
+}
+
+test "a stage's long spin isn't called endless, or excused by a brief one elsewhere" {
+  (from, to) = each((0, 1), (0, 451), (1350, 1801))
+  stage = Stage { from, to, habit: :spin(1200ms) }
+  elsewhere: fake_helper.Habit = each(:block, :spin(5ms))
+  finding = finding_of("helper", Traits { habit: elsewhere, stages: [stage] })
+  expect finding.by_round == [none, none]
+}
+
+test "polling in one stage is found, if it's as quick as a glance" (from: StageStart) {
+  stage = Stage { from, to: from + quarter, habit: :poll(40ms, 20us) }
+  finding = finding_of("helper", Traits { habit: each(:block, :spin(5ms)), stages: [stage] })
+  expect finding.habit() == :polls and finding.costs.wakeups_per_second == 25.0
+  expect finding.after_bytes is some(bytes) and stage.from <= bytes < stage.to
+}
+
+test "a thread that the header starts keeps its row, and is given no place" {
+  loader = Loader { work: 1h, waits_for_header: true }
+  finding = finding_of("helper/loader", Traits { loader, habit: :poll(50ms, 20us) })
+  expect finding.habit() == :spins_endlessly and finding.after_bytes is none
+}

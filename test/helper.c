@@ -70,6 +70,14 @@ static void mixed(void) {
   block();
 }
 
+// A thread spins until the first byte comes, and then exits.
+static void *await_lamp(void *unused) { while (!is_ready(0)) {} return NULL; }
+
+static void lamp(void) {
+  pthread_join(start("lamp", await_lamp), NULL);
+  block();
+}
+
 // The main thread keeps the pipe empty, while the decoder falls far behind.
 static int queue[2];
 
@@ -89,7 +97,7 @@ static void read_ahead(void) {
 int main(int count, char **arguments) {
   static const struct { const char *name; void (*run)(void); } habits[] = {
     {"block", block}, {"decode", decode}, {"bulk", bulk}, {"nap", nap}, {"spin", spin},
-    {"spin-briefly", spin_briefly}, {"mixed", mixed}, {"read-ahead", read_ahead},
+    {"spin-briefly", spin_briefly}, {"mixed", mixed}, {"read-ahead", read_ahead}, {"lamp", lamp},
   };
   for (size_t i = 0; count == 2 && i < sizeof habits / sizeof *habits; i++) {
     if (strcmp(arguments[1], habits[i].name) == 0) {

@@ -15,3 +15,8 @@ expect_match out '^python3/python3 +sleeps '
 
 expect_exit 0 bdn --settle 50ms python3 -S load.py 0.15 main
 expect_match out '^python3 +sleeps '
+
+# A thread that only lives until the first byte has no row, but the program isn't cleared.
+cc -O2 -pthread -o helper "$(dirname "$0")/helper.c"
+expect_exit 3 bdn --settle 200ms ./helper lamp
+expect_match out '^Short-lived threads ran'
