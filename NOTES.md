@@ -3,7 +3,14 @@
 ## Open questions about the spec
 
 - Should a helper that never exits at the end of its input be studied? It's refused, because only its
-  exit shows that its work is done. Until then, an endless spin looks just like a long backlog.
+  exit shows that its work is done. Until then, an endless spin looks just like a long backlog. It stays
+  refused for now.
+- Should a run be allowed more time, to see whether a busy thread ever stops? Rule 9 can only be kept
+  for startup that some trial sees the end of, or that comes before the program first reads. Longer
+  loading in the background looks just like a thread that spins from launch, and is called that.
+- Should a thread that only lives for one stage get a verdict? It has no costs to compare, so it gets no
+  row. If it runs during a watch, the report says so, and the exit code is 3 unless another thread is
+  wasteful.
 
 ## Rules that always hold
 
@@ -15,6 +22,9 @@
 4. What my program spends on starting up is kept apart from what it spends on input and on waiting.
 5. A thread that keeps running while there is nothing to read is never said to sleep.
 6. When the tool ends, nothing that it started is left running.
+7. A thread that keeps running while it waits for its first byte is never said to sleep.
+8. A thread that was seen to spin endlessly anywhere is never said to spin briefly.
+9. What my program spends on starting up is never called spinning.
 
 ## Other rules
 
@@ -26,8 +36,18 @@
   record is queued runs into `--patience`.
 - Threads are matched between trials by their process's name, their own name, and the order in which
   namesakes appeared. Namesakes are shown as `name #2`.
-- A thread gets a row only if, in every trial, it was alive just before the last arrival and all
-  through any watch. The rest are summed in one line. If they ran during a watch, the exit code isn't 0.
+- A thread gets a row only if it was alive just before the last arrival in every trial, and all through
+  one stall's watch in every round. The rest are summed in one line. If they ran during a stall's watch,
+  the exit code isn't 0.
+- A wait that fits no habit ranks between polling and a brief spin. So a thread with one is undecided,
+  unless it polls or spins endlessly elsewhere.
+- If a thread's worst habit is seen in several places but not in all, the earliest stall is named.
+  Polling at least four times as often counts as waiting differently.
+- A thread that the first bytes start has no wait before them, so that isn't held to be a difference.
+- A thread that's active in the survey, but not in the stall that follows it up, isn't said to sleep.
+- A helper that waits in the same way throughout takes at most twice as long as its burst, stream, slow,
+  drip and stall trials. A spin that outlasts `--settle`, or wake-ups in bunches, can make it look as if
+  it didn't.
 - A thread that both polls and spins briefly is said to poll, and its explanation mentions the spin.
 - When the program exits, any processes that it leaves behind are killed.
 - Progress is shown on standard error, if that's a terminal.

@@ -10,9 +10,9 @@ time and context switches, and separates work from waiting by how they respond.
     seq 100000 > out/recording
     out/bdn -i out/recording out/helper mixed
 
-That takes about 20 seconds, and prints something like this:
+That takes about 40 seconds, and prints something like this:
 
-    Replayed 588,895 bytes in 3 rounds of 5 trials. Each time, the program exited with code 0.
+    Replayed 588,895 bytes in 3 rounds of 6 trials. Each time, the program exited with code 0.
 
     thread         verdict          startup  per byte  per arrival  per idle second  wake-ups/s
     helper         sleeps            604 us   0.44 ns       123 ns                0         0.0
@@ -29,24 +29,34 @@ That takes about 20 seconds, and prints something like this:
 | polls | keeps waking up and going back to sleep |
 | spins endlessly | never sleeps, or runs at least 90% of the time |
 | spins briefly | stays busy for a while, and then sleeps |
-| undecided | fits none of those, or the rounds disagreed |
+| undecided | fits none of those, or the rounds disagreed, or its startup outlasted `--settle` |
+
+A thread that waits differently in different places gets the worst of its verdicts: spins endlessly,
+then polls, then spins briefly. If it spins endlessly or polls, its explanation says where, as in
+"before the first byte" or "after 32,121 bytes", and its idle figures come from that wait.
 
 It exits with 0 if every thread sleeps, 1 if any polls or spins, 2 if the trials couldn't be run and
 3 if it can't tell. `--trials` lists the measurements, and `--help` has the other options, which go
 before the program's name.
 
-The program has to read all its input, and exit when that ends. It's run 15 times, with its output
-discarded. If it wants a device's name, give it /dev/stdin. Its child processes are studied too.
+The program has to read all its input, and exit when that ends. It's run 18 times, or more if it
+waits in stages, with its output discarded. If it wants a device's name, give it /dev/stdin. Its child
+processes are studied too.
 
 ## How it works
 
-Each round has five trials. A pause only begins once the program has emptied the pipe.
+Each round has six trials. A pause only begins once the program has emptied the pipe.
 
 | Trial | Arrivals | Pauses | What it shows |
 |-|-|-|-|
 | burst, stream | 8, 64 | none | the costs per byte and per arrival |
 | slow, drip | 8, 64 | a gap of 20 ms or more between arrivals | a spin, which adds to every gap |
-| stall | 8 | one, which outlasts any backlog and ends with a 2 s watch | the cost per idle second, and wake-ups |
+| stall | 8 | one in the middle, which outlasts any backlog and ends with a 2 s watch | the cost per idle second, and wake-ups |
+| survey | 5 | a 2 s watch before the first byte, and before each arrival a rest and then a 160 ms glance | where a thread waits differently |
+
+A place that stands out in the survey gets a stall of its own, with a gapless twin, and is judged like
+the middle. The watch before the first byte begins after twice the time that the program took to start
+reading in the other trials, and `--settle`.
 
 An empty pipe isn't enough to call a thread idle, since it may have read ahead. So time only counts
 as waiting if the pipe was empty *and* the same input cost that much less with no pauses. Startup is
@@ -61,7 +71,20 @@ itself, and the table shows the medians.
   only ever spins still shows some cost per byte.
 - Work that's only done when input pauses looks like a spin. So does work that the program batches
   when it's behind, or abandons when it exits.
-- Startup that goes on in the background for longer than `--settle` is no longer seen as startup.
+- The survey glances at every fifth of the recording. An endless spin in a shorter stage can fall
+  between two glances, and is then reported as a brief spin, or as sleeping if the gaps miss it too.
+- Polling in one stage of the recording is only sure to be found if the thread wakes within a glance.
+  That's 160 ms, or 20 ms for every 8 of `--arrivals`, and never more than `--watch`. For the same
+  reason, a slow poller that stops in a late stage may be described as if it polled throughout.
+- A brief spin is averaged over the recording, so one in a single stage looks shorter, or is missed.
+  One before the first byte is counted as startup.
+- Where a thread is undecided because it's busy for a long time, a stage in which it never stops may be
+  missed. A longer `--settle` tells them apart.
+- Startup in the background that no trial sees the end of can't be told from an endless spin. With the
+  default options, that's work of more than about 5.5 s from launch, or 3 s from the first bytes. If a
+  thread that spins endlessly could be loading, try a longer `--settle`.
+- Work that the first bytes set off, and that the program finishes at every pace, is counted as work on
+  the input once `--settle` is over.
 
 ## What's proved, and what's only tested
 
@@ -72,10 +95,13 @@ Proved, for any recording and any measurements:
   adds up to its last reading, and what's charged to startup is charged to nothing else.
 - The time that's counted as waiting is no more than was charged as idle, and leaves at least what the
   input cost with no pauses. A thread is only said to spin if pauses made it cost more.
-- A thread isn't said to sleep if its account shows that it ran, woke or was runnable in the watch.
+- A thread isn't said to sleep if its account shows that it ran, woke or was runnable in any stall's
+  watch, or if the survey recorded it doing so before the first byte or in a glance.
+- A thread that was found to spin endlessly at any stall is never said to poll, spin briefly or sleep.
 - A thread is classified only when there are two or more rounds and they all find the same habit.
 
 Only tested, against a simulated helper with known costs and against real programs: the pipe itself,
 reading /proc, posting readings to the right accounts, matching threads and trials with each other,
-where startup ends, the fitted costs, the thresholds between habits, printing the report, and that no
-process is left running.
+where startup ends and that it isn't called spinning, where the survey looks and which places get a
+stall, the fitted costs, the thresholds between habits, printing the report, and that no process is left
+running.
