@@ -102,6 +102,6 @@ Proved, for any recording and any measurements:
 
 Only tested, against a simulated helper with known costs and against real programs: the pipe itself,
 reading /proc, posting readings to the right accounts, matching threads and trials with each other,
-where startup ends and that it isn't called spinning, where the survey looks and which places get a
-stall, the fitted costs, the thresholds between habits, printing the report, and that no process is left
-running.
+where startup ends and that it isn't called spinning, where the survey looks, which places get a stall
+and that each of those is judged, the fitted costs, the thresholds between habits, printing the report,
+and that no process is left running.
