@@ -8,7 +8,8 @@
 import ./evidence { Evidence }
 import ./plan { opening_arrivals }
 import ./study { Pace, Round }
-import ./trial { Label }
+import ./trial { Label, Trial }
+import ./usage { Usage }
 
 pub data Costs {
   startup_ns: F64,
@@ -40,12 +41,10 @@ pub fn costs(round: Round, label: Label, found: Evidence, is_throughout: Bool) -
     last_byte_ns = per_arrival_ns + per_byte_ns
     idle_seconds = max(trial.settle.length.float_seconds() - last_byte_ns / 1e9, 0.0)
 
-    // If it waits in stages, then only the survey shows what waiting here costs. It lets startup
-    // finish before the opening.
     waiting = if is_throughout {
       per_second_ns * idle_seconds + spin_ns
     } else {
-      max(F64(round.survey.settle.at(label).used.cpu_ns) - last_byte_ns, 0.0)
+      max(F64(settling_without_startup(round, trial, label).cpu_ns) - last_byte_ns, 0.0)
     }
 
     max(F64(trial.spent_by(label).startup.cpu_ns) - opening - waiting, 0.0)
@@ -59,6 +58,13 @@ pub fn costs(round: Round, label: Label, found: Evidence, is_throughout: Bool) -
     wakeups_per_second: F64(found.stall.paused.watch().sleeps) / watch_seconds,
     spin_ns,
   }
+}
+
+// The survey lets startup finish before the opening, so it shows what the wait after that costs.
+// But a spin costs whatever share of a processor the thread gets, which varies between trials.
+fn settling_without_startup(round: Round, trial: Trial, label: Label) -> Usage {
+  surveyed = round.survey.settle.at(label)
+  if surveyed.was_busy(percent: 90) { trial.settle.at(label).used } else { surveyed.used }
 }
 
 // Returns the intercept and slope of the least-squares line for two points, given that neither is

@@ -1,4 +1,4 @@
-import ./fake_helper { Habit, Traits, study_of }
+import ./fake_helper { Habit, Stage, Traits, study_of }
 
 const helper = Label { name: "helper" }
 
@@ -58,4 +58,13 @@ test "rounds are combined by their medians, and a spin needs all of them" {
 
   expect typical(rounds).per_byte_ns == 4.0 and typical(rounds).spin_ns == 0.0
   expect median([1.0, 2.0]) == 1.5
+}
+
+test "a stage's spin isn't startup, even if the survey got less of a processor" {
+  stage = Stage { from: 0, to: 451, habit: :spin(forever) }
+  var round = copy study_of(Traits { startup: 7ms, stages: [stage] })[0]
+  edit surveyed = round.survey.settle.threads.get(helper) else panic("it lasted")
+  surveyed.used.cpu_ns /= 2
+  found = Evidence.of(round, helper, [helper])
+  expect costs(round, helper, found, is_throughout: false).startup_ns == 7e6
 }
