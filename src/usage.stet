@@ -23,6 +23,25 @@ pub fn Usage.since(self, earlier: Usage) -> Usage? {
   }
 }
 
+// A Usage for claims to add up, which can't overflow.
+pub spec data Tally { cpu_ns: Int, sleeps: Int, preemptions: Int }
+
+pub spec fn Usage.tally(self) -> Tally {
+  Tally { cpu_ns: @cpu_ns, sleeps: @sleeps, preemptions: @preemptions }
+}
+
+pub spec fn Tally.plus(self, used: Usage) -> Tally {
+  Tally {
+    cpu_ns: @cpu_ns + used.cpu_ns,
+    sleeps: @sleeps + used.sleeps,
+    preemptions: @preemptions + used.preemptions,
+  }
+}
+
+pub spec fn Tally.fits_in(self, used: Usage) -> Bool {
+  @cpu_ns <= used.cpu_ns and @sleeps <= used.sleeps and @preemptions <= used.preemptions
+}
+
 // A runnable thread is on a processor, or waiting for one.
 pub type State = runnable | blocked | exited
 
