@@ -26,6 +26,18 @@ pub type Plan { pub readonly size: Size, pub readonly arrivals: List<Arrival> }
   claim every i in 1..@arrivals.size { @arrivals[i - 1].end < @arrivals[i].end }
   claim every arrival in @arrivals { arrival.end <= @size }
 
+  // Startup is given time to settle after the opening, and before any other pause, but never later.
+  claim not @arrivals[opening_arrivals].pauses.is_empty()
+  claim every index, arrival in @arrivals {
+    every place, pause in arrival.pauses { may_pause(index, place, pause) }
+  }
+
+// Whether a pause can come before an arrival, when `earlier` others do.
+spec fn may_pause(index: Int, earlier: Int, pause: Pause) -> Bool {
+  if index > opening_arrivals { return pause is not :settle(_) }
+  (index == 0 or index == opening_arrivals) and (earlier == 0) == (pause is :settle(_))
+}
+
 // Each arrival needs a byte.
 pub fn most_arrivals(size: Size) -> Int { size - opening_arrivals }
 
@@ -41,11 +53,17 @@ pub fn opening_bytes(size: Size, most: ArrivalCount) -> Size {
 pub fn Plan.new(size: Size, opening: Size, settle: Duration, count: Size, rhythm: Rhythm) -> Plan {
   require opening >= opening_arrivals and 2 <= count <= size - opening
   claim result.size == size and result.arrivals.size == opening_arrivals + count
+  claim result.arrivals[0].pauses.is_empty()
+  claim result.opening_end() == opening
+  claim result.arrivals[opening_arrivals].pauses == [:settle(settle)]
 
   var arrivals: List<Arrival> = [Arrival { end: opening - 1 }, Arrival { end: opening }]
   var end = opening
   for index in 0..count {
     invariant arrivals[arrivals.size - 1].end == end and size - end >= count - index
+    invariant arrivals.size == opening_arrivals + index
+    invariant arrivals[0].pauses.is_empty() and arrivals[1].end == opening
+    invariant index == 0 or arrivals[opening_arrivals].pauses == [:settle(settle)]
 
     end += (size - end) / (count - index)
     pauses: List<Pause> = if index == 0 {
@@ -60,9 +78,18 @@ pub fn Plan.new(size: Size, opening: Size, settle: Duration, count: Size, rhythm
   Plan { size, arrivals }
 }
 
+pub fn Plan.opening_end(self) -> Size { @arrivals[opening_arrivals - 1].end }
+
 // Adds a pause before an arrival, after any that it has.
 pub fn Plan.add_pause(edit self, index: Size, pause: Pause) {
   require index < @arrivals.size
+  proved require may_pause(index, @arrivals[index].pauses.size, pause)
+  claim @size == old @size and @arrivals.size == (old @arrivals).size
+  claim every at, arrival in old @arrivals {
+    @arrivals[at].end == arrival.end
+      and @arrivals[at].pauses
+        == if at == index { arrival.pauses + [pause] } else { arrival.pauses }
+  }
 
   @arrivals[index].pauses.push(pause)
 }

@@ -150,6 +150,8 @@ fn run_follow_up(
   arrival: Size,
   startup: Duration,
 ) -> FollowUp {
+  proved require arrival == 0 or opening_arrivals <= arrival < opening_arrivals + survey_arrivals
+
   var planned = plan_of(recording, settings, survey_arrivals, :gapless)
   gapless = trial.run(recording, planned, settings.patience)
   if arrival == 0 { planned.add_pause(0, :settle(startup)) }

@@ -117,13 +117,9 @@ pub fn run(recording: [u8], plan: Plan, patience: Duration) -> Trial {
   require recording.size == plan.size
 
   // Each write carries on from where the last one stopped, and together they're the recording.
-  claim before Subject.write(bytes) {
-    recording[Subject.write.calls.sum(call => call.result else 0)..].starts_with(bytes)
-  }
+  claim before Subject.write(bytes) { recording[bytes_written()..].starts_with(bytes) }
 
-  claim if succeeds {
-    Subject.write.calls.sum(call => call.result else 0) == recording.size
-  }
+  claim if succeeds { bytes_written() == recording.size }
 
   // Time is only charged as idle while the pipe is open, and has been seen empty since the last
   // write.
@@ -134,23 +130,49 @@ pub fn run(recording: [u8], plan: Plan, patience: Duration) -> Trial {
     }
   }
 
+  // Nothing that's used on input after the opening is charged to startup.
+  claim before Ledger.record(_, phase, _) {
+    if phase is :startup { bytes_written() <= plan.opening_end() }
+  }
+
+  // What's used from launch, and from the first byte until the opening has settled, is charged to
+  // nothing else.
+  claim before Ledger.record(_, phase, _) {
+    if phase is not :startup {
+      has_settled_after(if bytes_written() == 0 { 0 } else { plan.opening_end() })
+    }
+  }
+
+  // A pause is put down to the place in the recording where it really came.
+  claim before Recorder.pause(_, _, sent) { sent == bytes_written() }
+
   start()
   launched = Clock.monotonic()
   var recorder = Recorder { ledger: Ledger(), times: Times {}, run_started: launched }
   var sent: Size = 0, last_arrival_sample: Size = 0
   for index, arrival in plan.arrivals {
-    invariant sent == Subject.write.calls.sum(call => call.result else 0)
+    invariant sent == bytes_written()
     invariant sent == if index == 0 { 0 } else { plan.arrivals[index - 1].end }
+    invariant index <= opening_arrivals or has_settled_after(plan.opening_end())
 
     if index == opening_arrivals { recorder.times.startup = Clock.monotonic() - launched }
-    for pause in arrival.pauses { recorder.pause(pause, sent) }
+    for done, pause in arrival.pauses {
+      invariant if index > opening_arrivals {
+        has_settled_after(plan.opening_end())
+      } else {
+        done == 0 or has_settled_after(sent)
+      }
+
+      recorder.pause(pause, sent)
+    }
+
     if index == plan.arrivals.size - 1 {
       recorder.sample(:working)
       last_arrival_sample = recorder.ledger.samples
     }
 
     while sent < arrival.end {
-      invariant sent == Subject.write.calls.sum(call => call.result else 0) and sent <= arrival.end
+      invariant sent == bytes_written() and sent <= arrival.end
 
       written = Subject.write(recording[sent..arrival.end])
       sent += written
@@ -160,7 +182,7 @@ pub fn run(recording: [u8], plan: Plan, patience: Duration) -> Trial {
 
   Subject.end_input()
   recorder.sample_until_exit(patience)
-  opening_bytes = plan.arrivals[opening_arrivals - 1].end
+  opening_bytes = plan.opening_end()
   positions = recorder.threads_lasting_until(last_arrival_sample)
   Trial {
     opening_bytes,
@@ -178,10 +200,41 @@ pub fn run(recording: [u8], plan: Plan, patience: Duration) -> Trial {
   }
 }
 
+spec fn bytes_written() -> Int { Subject.write.calls.sum(call => call.result else 0) }
+
+spec fn has_settled_after(bytes: Int) -> Bool {
+  any Recorder.pause(_, pause, sent) returned _ { pause is :settle(_) and sent == bytes }
+}
+
+// A pause first takes a sample to close the stretch before it, and then one after each of its
+// sleeps. These are the phases of those samples, and how long it sleeps before each.
+spec fn samples_in(pause: Pause) -> [(Phase, Duration)] {
+  match pause {
+    :settle(length) => [(:startup, 0s), (:startup, length)]
+    :gap(length) | :glance(length) => [(:working, 0s), (:gap, length)]
+    :stall(wind_down, watch) => [
+      (:working, 0s),
+      (:gap, wind_down),
+      (:early_watch, watch / 2),
+      (:late_watch, watch / 2),
+    ]
+  }
+}
+
 fn Recorder.pause(edit self, pause: Pause, sent: Size) {
   // The stretch in which input was queued is closed before any idle one begins.
   claim before Ledger.record(_, phase, _) {
     if phase.is_idle { Ledger.record(phase: :working) called }
+  }
+
+  // Each part of the pause is slept in full, and charged to its own phase.
+  claim if succeeds { Ledger.record.calls.size == samples_in(pause).size }
+  claim before Ledger.record(_, phase, _) {
+    taken = Ledger.record.calls.size
+    samples_in(pause).get(taken) is some((expected, length))
+      and phase == expected
+      and sleep.calls.size == taken
+      and (taken == 0 or (last sleep(slept) returned _ and slept == length))
   }
 
   match pause {
@@ -224,6 +277,10 @@ fn Recorder.glance(edit self, planned: Duration, phase: Phase, after_bytes: Size
 }
 
 fn Recorder.sample(edit self, phase: Phase) {
+  claim before Ledger.record(_, _, readings) {
+    last Subject.read_threads returned answer and answer is :ok(fresh) and fresh == readings
+  }
+
   match Subject.read_threads() {
     :ok(readings) => @ledger.record(phase, readings)
     :failed(reason) => fail TrialError.refused(reason)
