@@ -93,6 +93,10 @@ const longest_nap = 1ms
 type RawGlance { after_bytes: Size, length: Duration, looks: List<Look> }
 
 fn RawGlance.labeled(self, positions: Map<Label, Size>) -> Glance {
+  claim result.after_bytes == @after_bytes and result.length == @length
+  claim every label, position in positions { result.threads.get(label) == @looks.get(position) }
+  claim every look in @looks { result.cpu_ns >= look.used.cpu_ns }
+
   var threads = Map<Label, Look>()
   for label, position in positions {
     if @looks.get(position) is some(look) { threads[label] = look }
@@ -146,6 +150,10 @@ pub fn run(recording: [u8], plan: Plan, patience: Duration) -> Trial {
   // A pause is put down to the place in the recording where it really came.
   claim before Recorder.pause(_, _, sent) { sent == bytes_written() }
 
+  claim if succeeds {
+    last Recorder.to_trial returned made and identical(made, result)
+  }
+
   start()
   launched = Clock.monotonic()
   var recorder = Recorder { ledger: Ledger(), times: Times {}, run_started: launched }
@@ -182,22 +190,8 @@ pub fn run(recording: [u8], plan: Plan, patience: Duration) -> Trial {
 
   Subject.end_input()
   recorder.sample_until_exit(patience)
-  opening_bytes = plan.opening_end()
-  positions = recorder.threads_lasting_until(last_arrival_sample)
-  Trial {
-    opening_bytes,
-    bytes: plan.size - opening_bytes,
-    arrivals: plan.arrivals.size - opening_arrivals,
-    times: Times { ..recorder.times, run: Clock.monotonic() - recorder.run_started },
-    threads: Map.of_pairs(
-      positions.map((label, position) => (label, recorder.ledger.accounts[position].spent))
-    ),
-    watch_cpu_ns: recorder.ledger.accounts.sum(account => account.spent.run.watch().cpu_ns),
-    settle: (recorder.settle else panic("every plan settles")).labeled(positions),
-    glances: recorder.glances.map(glance => glance.labeled(positions)),
-    watched: recorder.watched(positions),
-    outcome: finish(),
-  }
+  recorder.times.run = Clock.monotonic() - recorder.run_started
+  recorder.to_trial(plan, last_arrival_sample, finish())
 }
 
 spec fn bytes_written() -> Int { Subject.write.calls.sum(call => call.result else 0) }
@@ -235,6 +229,20 @@ fn Recorder.pause(edit self, pause: Pause, sent: Size) {
       and phase == expected
       and sleep.calls.size == taken
       and (taken == 0 or (last sleep(slept) returned _ and slept == length))
+  }
+
+  // A glance is kept, and a watch is known to begin two samples before it ends.
+  claim if succeeds and pause is :glance(_) {
+    @glances.last() is some(glance)
+      and @glances == old @glances + [glance]
+      and glance.after_bytes == sent
+      and glance.looks == @ledger.latest_looks(glance.length)
+  }
+
+  claim if succeeds and pause is :stall(_, _) {
+    @watch_start is some(began)
+      and began.after_bytes == sent
+      and began.sample == @ledger.samples - 2
   }
 
   match pause {
@@ -299,10 +307,110 @@ fn Recorder.sample_until_exit(edit self, patience: Duration) {
   }
 }
 
+fn Recorder.to_trial(self, plan: Plan, last_arrival_sample: Size, outcome: Outcome) -> Trial {
+  // Each thread that lasted is there with its own account, and no other thread is.
+  claim every position, account in @ledger.accounts {
+    if account.lived_through(last_arrival_sample, last_arrival_sample) {
+      any label, spent in result.threads {
+        @is_label_of(label, position, last_arrival_sample) and spent == account.spent
+      }
+    }
+  }
+
+  claim every label, spent in result.threads {
+    any position, account in @ledger.accounts {
+      @is_label_of(label, position, last_arrival_sample) and spent == account.spent
+    }
+  }
+
+  // Whatever ran in the watch is counted, even if it didn't last.
+  claim every account in @ledger.accounts {
+    result.watch_cpu_ns
+      >= account.spent.run.early_watch.cpu_ns + account.spent.run.late_watch.cpu_ns
+  }
+
+  // Each glance shows a thread under the label that its account has.
+  claim result.glances.size == @glances.size
+  claim every index, glance in @glances {
+    every label, _ in result.threads {
+      any position in 0..@ledger.accounts.size {
+        @is_label_of(label, position, last_arrival_sample)
+          and result.glances[index].threads.get(label) == glance.looks.get(position)
+      }
+    }
+  }
+
+  // A thread that was there from the start of the watch is known to have been watched.
+  claim if @watch_start is some(began) {
+    result.watched is some(watched)
+      and watched.after_bytes == began.after_bytes
+      and every position, account in @ledger.accounts {
+        if account.lived_through(began.sample, began.sample)
+            and account.lived_through(last_arrival_sample, last_arrival_sample) {
+          any label in watched.threads { @is_label_of(label, position, last_arrival_sample) }
+        }
+      }
+  }
+
+  opening_bytes = plan.opening_end()
+  positions = @threads_lasting_until(last_arrival_sample)
+  Trial {
+    opening_bytes,
+    bytes: plan.size - opening_bytes,
+    arrivals: plan.arrivals.size - opening_arrivals,
+    times: @times,
+    threads: Map.of_pairs(
+      positions.map((label, position) => (label, @ledger.accounts[position].spent))
+    ),
+    watch_cpu_ns: @ledger.accounts.sum(account => account.spent.run.watch().cpu_ns),
+    settle: (@settle else panic("every plan settles")).labeled(positions),
+    glances: @glances.map(glance => glance.labeled(positions)),
+    watched: @watched(positions),
+    outcome,
+  }
+}
+
+// Whether the thread at `position` was alive in sample `last`, and `label` has its name and its
+// place among the namesakes that were too.
+spec fn Recorder.is_label_of(self, label: Label, position: Int, last: Size) -> Bool {
+  account = @ledger.accounts.get(position) else return false
+  account.lived_through(last, last)
+    and label.name == account.name
+    and label.number == 1 + @namesakes_before(position, label.name, last)
+}
+
+spec fn Recorder.namesakes_before(self, position: Int, name: Str, last: Size) -> Int {
+  @ledger.accounts.first_items(position)
+    .count(account => account.name == name and account.lived_through(last, last))
+}
+
 // Returns the positions of their accounts.
 fn Recorder.threads_lasting_until(self, last: Size) -> Map<Label, Size> {
+  // No thread that lasted is dropped, or has its label taken by another.
+  claim every position, account in @ledger.accounts {
+    if account.lived_through(last, last) {
+      any _, kept in result { kept == position }
+    }
+  }
+
+  claim every label, position in result { @is_label_of(label, position, last) }
+
   var threads = Map<Label, Size>(), namesakes = Map<Text, Size>()
   for position, account in @ledger.accounts {
+    invariant every name: Text {
+      (namesakes.get(name) else 0) == @namesakes_before(position, name, last)
+    }
+
+    invariant every label, kept in threads {
+      @is_label_of(label, kept, last) and label.number <= (namesakes.get(label.name) else 0)
+    }
+
+    invariant every done in 0..position {
+      if @ledger.accounts[done].lived_through(last, last) {
+        any _, kept in threads { kept == done }
+      }
+    }
+
     if not account.lived_through(last, last) { continue }
 
     edit number = namesakes.get_or_insert(account.name, 0)
@@ -314,6 +422,16 @@ fn Recorder.threads_lasting_until(self, last: Size) -> Map<Label, Size> {
 }
 
 fn Recorder.watched(self, positions: Map<Label, Size>) -> Watched? {
+  proved require every _, position in positions { position < @ledger.accounts.size }
+  claim (result is none) == (@watch_start is none)
+  claim if result is some(watched) and @watch_start is some(began) {
+    watched.after_bytes == began.after_bytes and every label: Label {
+      watched.threads.has(label)
+        == (positions.get(label) is some(position)
+          and @ledger.accounts[position].lived_through(began.sample, began.sample))
+    }
+  }
+
   WatchStart { after_bytes, sample } = try @watch_start
   threads = positions.filter_map((label, position) => {
     if @ledger.accounts[position].lived_through(sample, sample) { some(label) } else { none }
