@@ -16,6 +16,11 @@ pub fn Finding.habit(self) -> Habit? {
     @by_round.size >= 2 and every answer in @by_round { answer == habit }
   }
 
+  // Agreement is all that it takes.
+  claim if @by_round.size >= 2 and every answer in @by_round { answer == @by_round[0] } {
+    result == @by_round[0]
+  }
+
   verdict.agreed(@by_round)
 }
 
@@ -30,9 +35,29 @@ pub data Analysis {
 pub fn analyze(rounds: [Round]) -> Analysis {
   require not rounds.is_empty()
 
+  // Each thread that can be compared gets one finding, and no other thread does.
+  claim every label: Label {
+    result.findings.count(finding => finding.label == label)
+      == if study.can_be_compared(label, rounds) { 1 } else { 0 }
+  }
+
+  // It has what each round says of that thread.
+  claim every finding in result.findings {
+    finding.by_round.size == rounds.size and every index, round in rounds {
+      finding.by_round[index]
+        == verdict.judge_round(round, finding.label, study.common_threads(rounds)).habit
+    }
+  }
+
   common = study.common_threads(rounds)
+  findings = common.map(label => finding_for(label, rounds, common))
+  prove findings.map(finding => finding.label) == common
+  prove every label: Label {
+    findings.count(finding => finding.label == label) == common.count_of(label)
+  }
+
   Analysis {
-    findings: common.map(label => finding_for(label, rounds, common)),
+    findings,
     others_ns: fit.median(
       rounds.flat_map(round => Pace.all.map(pace => F64(round.at(pace).cpu_ns_outside(common))))
     ),
@@ -44,7 +69,7 @@ pub fn analyze(rounds: [Round]) -> Analysis {
 
 fn finding_for(label: Label, rounds: [Round], common: [Label]) -> Finding {
   // Each round is judged by itself, and none is left out of the agreement.
-  claim result.by_round.size == rounds.size
+  claim result.label == label and result.by_round.size == rounds.size
   claim every index, round in rounds {
     result.by_round[index] == verdict.judge_round(round, label, common).habit
   }
@@ -73,6 +98,11 @@ pub fn Analysis.conclusion(self) -> Conclusion {
     == (not @findings.is_empty()
       and not @others_ran_in_watch
       and every finding in @findings { finding.habit() == :sleeps })
+
+  // One wasteful thread is enough, whatever is in doubt about the others.
+  claim (result is :wasteful) == any finding in @findings {
+    finding.habit() is some(:polls | :spins_briefly | :spins_endlessly)
+  }
 
   if @findings.any(finding => finding.habit() is some(habit) and habit is not :sleeps) {
     return :wasteful

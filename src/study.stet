@@ -33,6 +33,12 @@ pub data Round {
 pub data FollowUp { gapless: Trial, stall: Trial }
 
 pub fn Round.trials(self) -> List<Trial> {
+  claim identical(
+    result,
+    [@burst, @stream, @slow, @drip, @stall, @survey]
+      + @follow_ups.flat_map(follow_up => [follow_up.gapless, follow_up.stall]),
+  )
+
   var trials = Pace.all.map(pace => copy @at(pace))
   trials.push(@survey)
   trials + @follow_ups.flat_map(follow_up => [follow_up.gapless, follow_up.stall])
@@ -40,6 +46,9 @@ pub fn Round.trials(self) -> List<Trial> {
 
 // The main one comes first.
 pub fn Round.stalls(self) -> List<Trial> {
+  claim result.size == 1 + @follow_ups.size and identical(result[0], @stall)
+  claim every index, follow_up in @follow_ups { identical(result[1 + index], follow_up.stall) }
+
   var stalls: List<Trial> = [@stall]
   stalls + @follow_ups.map(follow_up => follow_up.stall)
 }
@@ -199,13 +208,69 @@ fn is_unexplained(glance: Glance, watches: [Glance], common: [Label]) -> Bool {
 // Returns the threads that can be compared, which are those that lasted in every trial, and were
 // watched in every round.
 pub fn common_threads(rounds: [Round]) -> List<Label> {
+  claim every label: Label { result.has(label) == can_be_compared(label, rounds) }
+  claim every label in result { result.count_of(label) == 1 }
+
   first = rounds.first() else return []
   var common = first.burst.threads.keys()
-  for round in rounds {
-    for each_trial in round.trials() { common.retain(label => each_trial.threads.has(label)) }
-    watched = round.stalls().filter_map(stall => stall.watched).flat_map(seen => seen.threads)
-    common.retain(label => watched.has(label))
+  for index, round in rounds {
+    invariant every label in common { common.count_of(label) == 1 }
+    invariant every label: Label {
+      common.has(label)
+        == (first.burst.threads.has(label)
+          and every done in rounds[..index] { done.can_compare(label) })
+    }
+
+    round.retain_comparable(edit common)
   }
 
   common
+}
+
+fn Round.retain_comparable(self, edit labels: List<Label>) {
+  claim every label: Label {
+    labels.has(label) == ((old labels).has(label) and @can_compare(label))
+  }
+
+  claim every label: Label { labels.count_of(label) <= (old labels).count_of(label) }
+
+  trials = @trials()
+  watched = @stalls().filter_map(stall => stall.watched).flat_map(seen => seen.threads)
+  prove every label: Label {
+    trials.all(each_trial => each_trial.threads.has(label)) == @has_lasting(label)
+  }
+
+  prove every label: Label { watched.has(label) == @has_watched(label) }
+  labels.retain(
+    label => trials.all(each_trial => each_trial.threads.has(label)) and watched.has(label)
+  )
+}
+
+spec fn Round.can_compare(self, label: Label) -> Bool {
+  @has_lasting(label) and @has_watched(label)
+}
+
+pub spec fn can_be_compared(label: Label, rounds: [Round]) -> Bool {
+  rounds.size > 0 and every round in rounds { round.can_compare(label) }
+}
+
+spec fn Round.has_lasting(self, label: Label) -> Bool {
+  @burst.threads.has(label)
+    and @stream.threads.has(label)
+    and @slow.threads.has(label)
+    and @drip.threads.has(label)
+    and @stall.threads.has(label)
+    and @survey.threads.has(label)
+    and every follow_up in @follow_ups {
+      follow_up.gapless.threads.has(label) and follow_up.stall.threads.has(label)
+    }
+}
+
+spec fn Round.has_watched(self, label: Label) -> Bool {
+  is_watched_in(@stall, label)
+    or any follow_up in @follow_ups { is_watched_in(follow_up.stall, label) }
+}
+
+spec fn is_watched_in(stall: Trial, label: Label) -> Bool {
+  stall.watched is some(watched) and watched.threads.has(label)
 }
