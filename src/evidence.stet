@@ -55,6 +55,24 @@ pub fn everywhere(round: Round, label: Label, common: [Label]) -> List<Evidence>
 }
 
 fn compare(gapless: Trial, paused: Trial, label: Label, common: [Label]) -> Comparison {
+  claim result.gapless == gapless.run_of(label) and result.paused == paused.run_of(label)
+  claim result.arrivals == paused.arrivals and result.times == paused.times
+  claim result.handed_over_ns == saved_ns(gapless, paused, common)
+
+  // Work that moved here from any other thread isn't waste.
+  claim every other in common {
+    gained = paused.run_of(label).cpu_ns() - gapless.run_of(label).cpu_ns()
+    lost = gapless.run_of(other).cpu_ns() - paused.run_of(other).cpu_ns()
+    result.waste_ns() <= max(gained - max(lost, 0), 0)
+  }
+
+  // No waste is excused unless some of the program used less.
+  claim if result.handed_over_ns > 0 {
+    paused.rest_ns(common) < gapless.rest_ns(common) or any other in common {
+      paused.run_of(other).cpu_ns() < gapless.run_of(other).cpu_ns()
+    }
+  }
+
   saved_by_common = common.sum(other => {
     max(gapless.spent_by(other).run.total().cpu_ns - paused.spent_by(other).run.total().cpu_ns, 0)
   })
@@ -67,6 +85,12 @@ fn compare(gapless: Trial, paused: Trial, label: Label, common: [Label]) -> Comp
     times: paused.times,
     handed_over_ns: saved_by_common + saved_by_rest,
   }
+}
+
+// All that threads used less of with pauses. One that used more doesn't cancel another's saving.
+pub spec fn saved_ns(gapless: Trial, paused: Trial, common: [Label]) -> Int {
+  common.sum(label => max(gapless.run_of(label).cpu_ns() - paused.run_of(label).cpu_ns(), 0))
+    + max(gapless.rest_ns(common) - paused.rest_ns(common), 0)
 }
 
 // The processor time that went on waiting.

@@ -36,6 +36,10 @@ pub fn Run.total(self) -> Usage {
   @working.plus(@idle())
 }
 
+pub spec fn Run.cpu_ns(self) -> Int {
+  @working.cpu_ns + @gap.cpu_ns + @early_watch.cpu_ns + @late_watch.cpu_ns
+}
+
 pub data Spent { startup: Usage = Usage {}, run: Run = Run {} }
 
 pub fn Spent.total(self) -> Usage { @startup.plus(@run.total()) }

@@ -3,7 +3,7 @@
 // A pause starts only when the program has emptied the pipe. So a slow program gets the same
 // separate arrivals as a quick one, and no pause is spent on input that's waiting in the pipe.
 import tasks
-import ./ledger { Ledger, Phase, Spent }
+import ./ledger { Ledger, Phase, Run, Spent }
 import ./look { Look }
 import ./plan { Pause, Plan, opening_arrivals }
 import ./subject { Ending, Outcome, Subject }
@@ -61,6 +61,13 @@ pub fn Trial.spent_by(self, label: Label) -> Spent {
   @threads.get(label) else panic("only threads that lasted in every trial are compared")
 }
 
+// What a thread used after startup, and since launch. For claims, a missing thread used nothing.
+pub spec fn Trial.run_of(self, label: Label) -> Run { @threads.get(label)?.run else Run {} }
+
+pub spec fn Trial.total_ns(self, label: Label) -> Int {
+  (@threads.get(label)?.startup.cpu_ns else 0) + @run_of(label).cpu_ns()
+}
+
 pub fn Trial.watch(self) -> Glance {
   watched = @watched else panic("only a stall has a watch")
   var threads = Map<Label, Look>()
@@ -75,7 +82,13 @@ pub fn Trial.watch(self) -> Glance {
 // What the program used beyond these threads' samples. The kernel's total leaves out children that
 // nobody waited for, so it can be less than the samples show.
 pub fn Trial.cpu_ns_outside(self, labels: [Label]) -> Size {
+  claim result == @rest_ns(labels)
+
   max(@outcome.cpu_ns - labels.sum(label => @spent_by(label).total().cpu_ns), 0)
+}
+
+pub spec fn Trial.rest_ns(self, labels: [Label]) -> Int {
+  max(@outcome.cpu_ns - labels.sum(label => @total_ns(label)), 0)
 }
 
 pub type TrialError =
