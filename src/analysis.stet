@@ -1,7 +1,7 @@
 // Turns the rounds' measurements into a finding for each thread.
 import ./fit { Costs }
 import ./study { Pace, Round }
-import ./trial { Label }
+import ./trial { Label, Trial }
 import ./verdict { Habit }
 
 pub data Finding {
@@ -49,6 +49,11 @@ pub fn analyze(rounds: [Round]) -> Analysis {
     }
   }
 
+  // A program is only cleared if no thread at all ran in any stall's watch, with a row or without.
+  claim if result.conclusion() is :all_sleep {
+    every round in rounds { nothing_ran(round) }
+  }
+
   common = study.common_threads(rounds)
   findings = common.map(label => finding_for(label, rounds, common))
   prove findings.map(finding => finding.label) == common
@@ -56,15 +61,51 @@ pub fn analyze(rounds: [Round]) -> Analysis {
     findings.count(finding => finding.label == label) == common.count_of(label)
   }
 
+  prove if every finding in findings { finding.habit() == :sleeps } {
+    every round in rounds {
+      every label in common { verdict.was_always_still(round, label) }
+    }
+  }
+
   Analysis {
     findings,
     others_ns: fit.median(
       rounds.flat_map(round => Pace.all.map(pace => F64(round.at(pace).cpu_ns_outside(common))))
     ),
-    others_ran_in_watch: rounds.any(
-      round => round.stalls().any(stall => stall.watch().others_ran(common))
-    ),
+    others_ran_in_watch: rounds.any(round => others_ran(round, common)),
   }
+}
+
+spec fn nothing_ran(round: Round) -> Bool {
+  round.stall.watch_cpu_ns == 0
+    and every follow_up in round.follow_ups { follow_up.stall.watch_cpu_ns == 0 }
+}
+
+fn others_ran(round: Round, common: [Label]) -> Bool {
+  claim result
+    == (has_unclaimed_time(round.stall, common)
+      or any follow_up in round.follow_ups { has_unclaimed_time(follow_up.stall, common) })
+  claim if not result and every label in common { verdict.was_always_still(round, label) } {
+    nothing_ran(round)
+  }
+
+  round.stalls().any(stall => others_ran_in(stall, common))
+}
+
+fn others_ran_in(stall: Trial, common: [Label]) -> Bool {
+  claim result == has_unclaimed_time(stall, common)
+  claim if every label in common { verdict.was_still(stall.run_of(label)) } {
+    result == (stall.watch_cpu_ns > 0)
+  }
+
+  stall.watch().others_ran(common)
+}
+
+// Whether more was used in the watch than these threads account for.
+spec fn has_unclaimed_time(stall: Trial, labels: [Label]) -> Bool {
+  stall.watch_cpu_ns > labels.sum(
+    label => stall.run_of(label).early_watch.cpu_ns + stall.run_of(label).late_watch.cpu_ns
+  )
 }
 
 fn finding_for(label: Label, rounds: [Round], common: [Label]) -> Finding {
@@ -72,6 +113,10 @@ fn finding_for(label: Label, rounds: [Round], common: [Label]) -> Finding {
   claim result.label == label and result.by_round.size == rounds.size
   claim every index, round in rounds {
     result.by_round[index] == verdict.judge_round(round, label, common).habit
+  }
+
+  claim if result.habit() is some(:sleeps | :spins_briefly) {
+    every round in rounds { verdict.was_always_still(round, label) }
   }
 
   var by_round = List<Habit?>(), fits = List<Costs>(), places = List<Size>()

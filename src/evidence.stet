@@ -8,7 +8,7 @@
 // could spill into a stall before the first byte, so there it's counted as work, in both trials.
 import ./ledger { Run }
 import ./look
-import ./study { Round }
+import ./study { FollowUp, Round }
 import ./trial { Label, Times, Trial }
 
 // A thread's part in a trial with pauses, and in the trial that differs only in having none.
@@ -28,6 +28,8 @@ pub data Evidence { after_bytes: Size, slow: Comparison, drip: Comparison, stall
 
 // About the main stall.
 pub fn Evidence.of(round: Round, label: Label, common: [Label]) -> Evidence {
+  claim result.is_about_main_stall(round, label, common)
+
   Evidence {
     after_bytes: round.stall.watch().after_bytes,
     slow: compare(round.burst, round.slow, label, common),
@@ -38,26 +40,100 @@ pub fn Evidence.of(round: Round, label: Label, common: [Label]) -> Evidence {
 
 // About each place that had a stall, in the order of the recording.
 pub fn everywhere(round: Round, label: Label, common: [Label]) -> List<Evidence> {
-  main = Evidence.of(round, label, common)
-  var places: List<Evidence> = [main]
-  for follow_up in round.follow_ups {
-    after_bytes = follow_up.stall.watch().after_bytes
-    var stall = compare(follow_up.gapless, follow_up.stall, label, common)
-    if after_bytes == 0 {
-      stall.gapless = follow_up.gapless.spent_by(label).since_launch()
-      stall.paused = follow_up.stall.spent_by(label).since_launch()
-    }
-
-    places.push(Evidence { ..main, after_bytes, stall })
+  // No stall is left out, and nothing else is put in.
+  claim result.size == 1 + round.follow_ups.size
+  claim result.has(Evidence.of(round, label, common))
+  claim every follow_up in round.follow_ups {
+    any place in result { place.is_about(follow_up, round, label, common) }
   }
 
+  claim every place in result {
+    place.is_about_main_stall(round, label, common)
+      or any follow_up in round.follow_ups { place.is_about(follow_up, round, label, common) }
+  }
+
+  main = Evidence.of(round, label, common)
+  places = [main] + round.follow_ups.map(follow_up => main.at(follow_up, label, common))
   places.sorted_by(place => place.after_bytes)
 }
 
+// The same gaps, with a follow-up in place of the main stall.
+fn Evidence.at(self, follow_up: FollowUp, label: Label, common: [Label]) -> Evidence {
+  claim result.slow == @slow and result.drip == @drip
+  claim result.has_stall_of(follow_up, label, common)
+
+  after_bytes = follow_up.stall.watch().after_bytes
+  var stall = compare(follow_up.gapless, follow_up.stall, label, common)
+  if after_bytes == 0 {
+    stall.gapless = follow_up.gapless.spent_by(label).since_launch()
+    stall.paused = follow_up.stall.spent_by(label).since_launch()
+  }
+
+  Evidence { ..self, after_bytes, stall }
+}
+
+pub spec fn Evidence.is_about_main_stall(
+  self,
+  round: Round,
+  label: Label,
+  common: [Label],
+) -> Bool {
+  @has_gaps_of(round, label, common)
+    and @after_bytes == round.stall.watched?.after_bytes
+    and @stall.is_between(round.burst, round.stall, label, common, counts_startup: false)
+}
+
+pub spec fn Evidence.is_about(
+  self,
+  follow_up: FollowUp,
+  round: Round,
+  label: Label,
+  common: [Label],
+) -> Bool {
+  @has_gaps_of(round, label, common) and @has_stall_of(follow_up, label, common)
+}
+
+spec fn Evidence.has_gaps_of(self, round: Round, label: Label, common: [Label]) -> Bool {
+  @slow.is_between(round.burst, round.slow, label, common, counts_startup: false)
+    and @drip.is_between(round.stream, round.drip, label, common, counts_startup: false)
+}
+
+spec fn Evidence.has_stall_of(self, follow_up: FollowUp, label: Label, common: [Label]) -> Bool {
+  @after_bytes == follow_up.stall.watched?.after_bytes
+    and @stall.is_between(
+      follow_up.gapless,
+      follow_up.stall,
+      label,
+      common,
+      counts_startup: @after_bytes == 0,
+    )
+}
+
+spec fn Comparison.is_between(
+  self,
+  gapless: Trial,
+  paused: Trial,
+  label: Label,
+  common: [Label],
+  counts_startup: Bool,
+) -> Bool {
+  is_taken_from(@gapless, gapless, label, counts_startup)
+    and is_taken_from(@paused, paused, label, counts_startup)
+    and @arrivals == paused.arrivals
+    and @times == paused.times
+    and @handed_over_ns == saved_ns(gapless, paused, common)
+}
+
+// If startup counts, it's as work, and never as idle time.
+spec fn is_taken_from(run: Run, trial: Trial, label: Label, counts_startup: Bool) -> Bool {
+  spent = trial.threads.get(label) else return false
+  if not counts_startup { return run == spent.run }
+  run == Run { ..spent.run, working: run.working }
+    and run.working.tally() == spent.run.working.tally().plus(spent.startup)
+}
+
 fn compare(gapless: Trial, paused: Trial, label: Label, common: [Label]) -> Comparison {
-  claim result.gapless == gapless.run_of(label) and result.paused == paused.run_of(label)
-  claim result.arrivals == paused.arrivals and result.times == paused.times
-  claim result.handed_over_ns == saved_ns(gapless, paused, common)
+  claim result.is_between(gapless, paused, label, common, counts_startup: false)
 
   // Work that moved here from any other thread isn't waste.
   claim every other in common {

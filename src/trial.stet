@@ -69,6 +69,15 @@ pub spec fn Trial.total_ns(self, label: Label) -> Int {
 }
 
 pub fn Trial.watch(self) -> Glance {
+  claim result.after_bytes == @watched?.after_bytes
+  claim result.length == @times.watch and result.cpu_ns == @watch_cpu_ns
+  claim every label: Label {
+    (look, run) = (result.at(label), @run_of(label))
+    look.length == @times.watch
+      and look.used.tally() == run.early_watch.tally().plus(run.late_watch)
+      and look.ended_runnable == (run.runnable_halves == 2)
+  }
+
   watched = @watched else panic("only a stall has a watch")
   var threads = Map<Label, Look>()
   for label, spent in @threads {

@@ -1,5 +1,6 @@
 // Decides how a thread waits.
 import ./evidence { Evidence }
+import ./ledger { Run }
 import ./look
 import ./startup
 import ./study { Round }
@@ -34,6 +35,9 @@ pub fn judge_round(round: Round, label: Label, common: [Label]) -> Judgment {
     every place in evidence.everywhere(round, label, common) { judge(place) == :sleeps }
   }
 
+  // It's only said to sleep, at once or after a brief spin, if it was still in every stall's watch.
+  claim if result.habit is some(:sleeps | :spins_briefly) { was_always_still(round, label) }
+
   main = Evidence.of(round, label, common)
   worst = first_worst(evidence.everywhere(round, label, common))
   is_throughout = judge(main) == judge(worst) and round.waits_alike(label)
@@ -47,6 +51,16 @@ pub fn judge_round(round: Round, label: Label, common: [Label]) -> Judgment {
   Judgment { habit: if may_be_startup or stirred { none } else { habit }, found, is_throughout }
 }
 
+pub spec fn was_always_still(round: Round, label: Label) -> Bool {
+  was_still(round.stall.run_of(label))
+    and every follow_up in round.follow_ups { was_still(follow_up.stall.run_of(label)) }
+}
+
+// Whether a thread didn't run, wake or want to run in the watch.
+pub spec fn was_still(run: Run) -> Bool {
+  run.early_watch == Usage {} and run.late_watch == Usage {} and run.runnable_halves == 0
+}
+
 // A wait that fits no habit may be an endless spin, so a milder habit elsewhere doesn't excuse it.
 table severity(habit: Habit?) -> Int {
   some(:sleeps)          => 0
@@ -58,6 +72,7 @@ table severity(habit: Habit?) -> Int {
 
 fn first_worst(places: [Evidence]) -> Evidence {
   require not places.is_empty()
+  claim places.has(result)
   claim every place in places { severity(judge(place)) <= severity(judge(result)) }
 
   var worst = places[0]
@@ -75,10 +90,7 @@ pub fn judge(found: Evidence) -> Habit? {
   claim if result is some(:spins_briefly) { costs_more_when_paused(found.drip) }
 
   // It isn't let off as sleeping if it ran, woke or wanted to run during the watch.
-  claim (result is some(:sleeps | :spins_briefly))
-    == (found.stall.paused.early_watch == Usage {}
-      and found.stall.paused.late_watch == Usage {}
-      and found.stall.paused.runnable_halves == 0)
+  claim (result is some(:sleeps | :spins_briefly)) == was_still(found.stall.paused)
 
   // One wake-up isn't polling.
   claim if result is some(:polls) {
