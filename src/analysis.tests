@@ -1,4 +1,4 @@
-import ./fake_helper { Loader, Stage, Traits, Workload, study_of }
+import ./fake_helper { Companion, Loader, Stage, Traits, Workload, study_of }
 
 test "a program is cleared only if its threads sleep" {
   expect analyze(study_of(Traits { per_byte: 1ms })).conclusion() == :all_sleep
@@ -171,4 +171,40 @@ test "a thread that the header starts keeps its row, and is given no place" {
   loader = Loader { work: 1h, waits_for_header: true }
   finding = finding_of("helper/loader", Traits { loader, habit: :poll(50ms, 20us) })
   expect finding.habit() == :spins_endlessly and finding.after_bytes is none
+}
+
+// With so few names, threads often share one.
+type Name = helper | worker
+type LastingWay = Way where it is not :spins_briefly
+type Crowd = List<(Name, LastingWay, Bool)> where it.size <= 5
+
+test "each lasting thread gets its own row, whatever its name and whichever others leave" (
+  crowd: Crowd,
+) {
+  // Those that don't last are gone by the second arrival of the opening.
+  companions = crowd.map(((name, way, lasts)) => if lasts {
+    Companion { name: name.name, habit: acted_out(way) }
+  } else {
+    Companion { name: name.name, habit: :block, to: 101 }
+  })
+
+  var expected: List<(Label, Str?)> = [(Label { name: "helper" }, "sleeps")]
+  for (name, way, lasts) in crowd {
+    number = 1 + expected.count(row => row.0.name == name.name)
+    if lasts { expected.push((Label { name: name.name, number }, way.name)) }
+  }
+
+  findings = analyze(study_of(Traits { companions })).findings
+  expect findings.map(finding => (finding.label, finding.habit()?.name)) == expected
+}
+
+test "a thread that only lives for a quarter gets no row, but isn't cleared unless it sleeps" (
+  from: StageStart,
+) {
+  // Polling in one stage has to be as quick as a glance.
+  habit: fake_helper.Habit = each(:block, :poll(40ms, 20us), :spin(forever))
+  passing = Companion { name: "helper/lamp", habit, from, to: from + quarter }
+  analysis = analyze(study_of(Traits { companions: [passing] }))
+  expect analysis.findings.map(finding => finding.label.name) == ["helper"]
+  expect analysis.conclusion() == if habit is :block { :all_sleep } else { :inconclusive }
 }

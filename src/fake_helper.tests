@@ -18,6 +18,10 @@ pub data Loader {
   then_polls: Bool = false,        // Otherwise it sleeps for good.
 }
 
+// A thread that takes no input. It lives while the helper has read at least `from` bytes, and fewer
+// than `to`.
+pub data Companion { name: Text, habit: Habit, from: Size = 0, to: Size? = none }
+
 pub data Traits {
   habit: Habit = :block,  // Outside any stage.
   stages: List<Stage> = [],
@@ -29,6 +33,7 @@ pub data Traits {
   quits_after: Size? = none,  // This many bytes.
   ignores_end: Bool = false,
   loader: Loader? = none,
+  companions: List<Companion> = [],
 }
 
 pub data Workload { startup_ms: u8, per_byte_us: u8, per_read_ms: u8, reads_ahead: Bool }
@@ -63,7 +68,10 @@ type State {
   sleeps: Size = 0,
   has_exited: Bool = false,
   loader_started: MonotonicTime? = none,
+  progress: List<Progress> = [],
 }
+
+type Progress { bytes_read: Size, time: MonotonicTime }
 
 pub fn FakeHelper.new(traits: Traits) -> FakeHelper { FakeHelper { traits } }
 
@@ -78,6 +86,7 @@ fn FakeHelper.catch_up(edit self) {
       state.idle_for = 0s
       state.loader_started = state.loader_started else state.now
       received.append(replace(edit state.pipe, []))
+      state.progress.push(Progress { bytes_read: received.size, time: state.now })
     }
 
     has_had_enough = @traits.quits_after is some(most) and received.size >= most
@@ -139,6 +148,35 @@ fn State.read_loader(self, traits: Traits) -> Reading? {
   }
 }
 
+fn State.time_of(self, bytes: Size) -> MonotonicTime? {
+  @progress.first_where(step => step.bytes_read >= bytes)?.time
+}
+
+// This includes those that have exited.
+fn State.read_companions(self, traits: Traits) -> List<Reading> {
+  var readings = List<Reading>()
+  for id, companion in traits.companions {
+    started = @time_of(companion.from) else continue
+    ended = if companion.to is some(bytes) { @time_of(bytes) } else { none }
+    var own = State { now: started, backlog: 0s }
+    own.idle(companion.habit, (ended else @now) - started)
+    readings.push(Reading {
+      id,
+      name: companion.name,
+      usage: Usage { cpu_ns: own.cpu.micros() * 1000, sleeps: own.sleeps },
+      state: if ended is not none {
+        :exited
+      } else if own.is_running(companion.habit) {
+        :runnable
+      } else {
+        :blocked
+      },
+    })
+  }
+
+  readings
+}
+
 fn FakeHelper.state(edit self) -> State {
   @catch_up()
   @copy_state else panic("it hasn't started")
@@ -148,7 +186,8 @@ pub FakeHelper is Subject {
   fn start(edit self) -> Subject.start {
     now = Clock.monotonic()
     loader_started = if @traits.loader?.waits_for_header == true { none } else { some(now) }
-    @copy_state = State { now, backlog: @traits.startup, loader_started }
+    launch = Progress { bytes_read: 0, time: now }
+    @copy_state = State { now, backlog: @traits.startup, loader_started, progress: [launch] }
     @received.push([])
     :started
   }
@@ -183,13 +222,15 @@ pub FakeHelper is Subject {
       },
     ]
     if state.read_loader(@traits) is some(loader) { readings.push(loader) }
-    :ok(readings)
+    :ok(readings + state.read_companions(@traits).filter(reading => reading.state is not :exited))
   }
 
   fn finish(edit self) -> Subject.finish {
     state = @state()
     loader_ns = state.read_loader(@traits)?.usage.cpu_ns else 0
-    :ok(Outcome { ending: :exited(0), cpu_ns: state.cpu.micros() * 1000 + loader_ns })
+    companions_ns = state.read_companions(@traits).sum(reading => reading.usage.cpu_ns)
+    cpu_ns = state.cpu.micros() * 1000 + loader_ns + companions_ns
+    :ok(Outcome { ending: :exited(0), cpu_ns })
   }
 }
 

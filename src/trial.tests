@@ -1,5 +1,5 @@
 import sim
-import ./fake_helper { FakeHelper, Loader, Traits }
+import ./fake_helper { Companion, FakeHelper, Loader, Traits }
 import ./plan { Rhythm }
 
 fn recording_of(size: Size) -> List<u8> { List.filled_by(size, index => u8(index % 251)) }
@@ -68,4 +68,29 @@ test "a trial can pause before the first byte, where only a later thread is miss
     glance => (glance.after_bytes, glance.at(helper).used.cpu_ns / 1_000_000)
   ) == [(0, 70), (0, 1000), (2, 100)]
   expect trial.threads.size == 2 and trial.watched == Watched { after_bytes: 0, threads: [helper] }
+}
+
+test "a thread has lasted if it's alive just before the last arrival" {
+  // The arrivals end after 1, 2, 12, 22, 32 and 42 bytes.
+  companions: List<Companion> = [
+    Companion { name: "leaves early", habit: :block, to: 32 },
+    Companion { name: "leaves last", habit: :block, to: 33 },
+    Companion { name: "comes late", habit: :block, from: 32 },
+    Companion { name: "comes last", habit: :block, from: 33 },
+  ]
+
+  trial = trial_of(Traits { companions, per_read: 5ms }, :one_stall(1ms, 1s))
+  expect trial.threads.keys().map(label => label.name) == ["helper", "leaves last", "comes late"]
+  expect trial.watched?.threads == [Label { name: "helper" }, Label { name: "leaves last" }]
+}
+
+test "a trial fails if the program can't be started, sampled or waited for"
+    with Subject = FakeHelper(Traits {}) {
+  match each(0..3) {
+    0 => Subject.start.answer_next(:failed("no"))
+    1 => Subject.read_threads.answer_next(:failed("no"))
+    else => Subject.finish.answer_next(:failed("no"))
+  }
+
+  expect run(recording_of(42), Plan(42, 2, 100ms, 4, :gapless), 5s) fails :refused("no")
 }
