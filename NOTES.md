@@ -48,6 +48,8 @@
 - A helper that waits in the same way throughout takes at most twice as long as its burst, stream, slow,
   drip and stall trials. A spin that outlasts `--settle`, or wake-ups in bunches, can make it look as if
   it didn't.
+- Startup may rest and then resume after `--settle`. So what seems a spin is undecided if no trial cost
+  much more than one that saw the thread finish, unless the drip wasted over twice what the stall did.
 - A thread that both polls and spins briefly is said to poll, and its explanation mentions the spin.
 - When the program exits, any processes that it leaves behind are killed.
 - Progress is shown on standard error, if that's a terminal.

@@ -82,7 +82,10 @@ itself, and the table shows the medians.
   missed. A longer `--settle` tells them apart.
 - Startup in the background that no trial sees the end of can't be told from an endless spin. With the
   default options, that's work of more than about 5.5 s from launch, or 3 s from the first bytes. If a
-  thread that spins endlessly could be loading, try a longer `--settle`.
+  thread that spins endlessly could be loading, try a longer `--settle`. The same goes for startup that
+  only begins once the middle stall is over, which is about 3 s after the first bytes.
+- A spin of a quarter of a second or so, in one short stage around the middle, can cost as much in each
+  trial as one piece of startup would. That thread is undecided.
 - Work that the first bytes set off, and that the program finishes at every pace, is counted as work on
   the input once `--settle` is over.
 

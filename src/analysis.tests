@@ -208,3 +208,61 @@ test "a thread that only lives for a quarter gets no row, but isn't cleared unle
   expect analysis.findings.map(finding => finding.label.name) == ["helper"]
   expect analysis.conclusion() == if habit is :block { :all_sleep } else { :inconclusive }
 }
+
+test "startup that is resting when --settle ends isn't called spinning" {
+  loader = each(
+    Loader { delay: 700ms, work: 200ms, waits_for_header: true },
+    Loader { delay: 600ms, work: 2600ms },
+  )
+
+  expect finding_of("helper/loader", Traits { loader }).by_round == [none, none]
+}
+
+// In hundredths of a second. The survey's last glance begins 2.66 s after the header, and 2.5 s
+// later than that after launch.
+type Rest = Int where 0 <= it <= 265
+type Job = Int where 1 <= it <= 265
+
+test "startup is never called spinning, however long it rests first" (
+  rest: Rest,
+  job: Job,
+  waits_for_header: Bool,
+  then_polls: Bool,
+) {
+  work = 10ms * if waits_for_header { min(job, 266 - rest) } else { min(job * 2, 515 - rest) }
+  loader = Loader { delay: 10ms * rest, work, waits_for_header, then_polls }
+  finding = finding_of("helper/loader", Traits { loader })
+  expect not finding.by_round.any(habit => habit is some(:spins_briefly | :spins_endlessly))
+  expect finding.habit() is none or finding.costs.spin_ns == 0.0
+}
+
+// In milliseconds.
+type SpinTime = Int where 2 <= it <= 450
+
+test "a brief spin isn't taken for startup, however much of that there is" (
+  spin_ms: SpinTime,
+  startup_ms: u8,
+  per_byte_us: u8,
+) {
+  // Startup comes after the first read here, so it and the first spin have to fit in --settle.
+  traits = Traits {
+    habit: :spin(1ms * spin_ms),
+    startup: 1ms * min(startup_ms, 470 - spin_ms),
+    per_byte: 1us * min(per_byte_us, 20 * spin_ms),  // So that work doesn't dwarf the spin.
+    reads_ahead: true,
+  }
+
+  expect finding_of("helper", traits).habit() == :spins_briefly
+}
+
+test "a thread that rests and then never stops is still said to spin" {
+  loader = Loader { delay: each(600ms, 999ms), work: 1h, waits_for_header: each(false, true) }
+  expect finding_of("helper/loader", Traits { loader }).habit() == :spins_endlessly
+}
+
+test "a long spin that most trials only reach once can't be told from startup" {
+  stage = Stage { from: 800, to: 1251, habit: :spin(each(100ms, 300ms)) }
+  settings = study.Settings { ..fake_helper.quick_settings, arrivals: 64 }
+  habit = analyze(study_of(Traits { stages: [stage] }, settings)).findings[0].habit()
+  expect habit == if stage.habit == :spin(100ms) { some(Habit.spins_briefly) } else { none }
+}

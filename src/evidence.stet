@@ -197,6 +197,9 @@ fn Evidence.transient_ns(self, comparison: Comparison) -> Size {
   Int((comparison.waste_ns() - steady).clamp(0, comparison.waste_ns()))
 }
 
+// A spin is repeated in every gap, whereas work that's done once has as much time in a stall.
+pub fn Evidence.grows_with_gaps(self) -> Bool { @transient_ns(@drip) > 2 * @transient_ns(@stall) }
+
 // Waking with cold caches can cost a few hundred microseconds, and isn't a spin.
 const shortest_spin_ns = 500_000
 

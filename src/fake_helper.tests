@@ -13,6 +13,7 @@ pub data Stage { from: Size, to: Size, habit: Habit }
 // A second thread, which does one piece of work that the helper doesn't wait for, even to exit.
 pub data Loader {
   work: Duration,
+  delay: Duration = 0s,            // It first sleeps this long, as if for a lamp to warm up.
   waits_for_header: Bool = false,  // Otherwise it's started at launch.
   naps: Bool = false,              // It rests for half of every 10 ms while it works.
   then_polls: Bool = false,        // Otherwise it sleeps for good.
@@ -132,7 +133,11 @@ fn State.is_running(self, habit: Habit) -> Bool {
 
 fn State.read_loader(self, traits: Traits) -> Reading? {
   loader = try traits.loader
-  age = @now - (try @loader_started)
+  age = @now - (try @loader_started) - loader.delay
+  if age < 0s {
+    return Reading { id: 99, name: "helper/loader", usage: Usage {} }
+  }
+
   work = min(age, loader.work)
   polls = if loader.then_polls { (age - work) / 20ms } else { 0 }
   naps = if loader.naps { work / 10ms } else { 0 }

@@ -31,7 +31,7 @@ fn was_at_work(round: Round, label: Label) -> Bool {
 }
 
 // Whether no trial cost much more than one in which the thread was seen to finish.
-fn costs_no_more_for_waiting(round: Round, label: Label) -> Bool {
+pub fn costs_no_more_for_waiting(round: Round, label: Label) -> Bool {
   finished = finishing_trials(round, label).min_by(trial => trial.spent_by(label).total().cpu_ns)
     else return false
 

@@ -44,11 +44,22 @@ pub fn judge_round(round: Round, label: Label, common: [Label]) -> Judgment {
   found = if is_throughout { main } else { worst }
 
   habit = judge(found)
-  seems_to_spin = habit is some(:spins_endlessly) or found.spin_ns() > 0
-  may_be_startup = startup.outlasts_settle(round, label, seems_to_spin)
   stirred =
     habit is some(:sleeps) and not round.survey.glances.all(glance => glance.at(label).is_quiet())
-  Judgment { habit: if may_be_startup or stirred { none } else { habit }, found, is_throughout }
+  is_in_doubt = stirred or may_be_startup(round, label, found)
+  Judgment { habit: if is_in_doubt { none } else { habit }, found, is_throughout }
+}
+
+fn may_be_startup(round: Round, label: Label, found: Evidence) -> Bool {
+  is_endless = judge(found) is some(:spins_endlessly)
+  seems_to_spin = is_endless or found.spin_ns() > 0
+  if startup.outlasts_settle(round, label, seems_to_spin) { return true }
+
+  // It may have been resting when --settle ended, as if for a lamp to warm up. A small spin could
+  // hide in the noise of a long startup, so one that's repeated in the gaps isn't doubted.
+  seems_to_spin
+    and (is_endless or not found.grows_with_gaps())
+    and startup.costs_no_more_for_waiting(round, label)
 }
 
 pub spec fn was_always_still(round: Round, label: Label) -> Bool {

@@ -78,6 +78,19 @@ static void lamp(void) {
   block();
 }
 
+// The header sets off one piece of work, which first waits for the lamp to warm up.
+static void *calibrate(void *unused) {
+  usleep(300000);
+  work(0.08);
+  for (;;) pause();
+}
+
+static void warm_up(void) {
+  take();
+  start("calibrate", calibrate);
+  block();
+}
+
 // The main thread keeps the pipe empty, while the decoder falls far behind.
 static int queue[2];
 
@@ -98,6 +111,7 @@ int main(int count, char **arguments) {
   static const struct { const char *name; void (*run)(void); } habits[] = {
     {"block", block}, {"decode", decode}, {"bulk", bulk}, {"nap", nap}, {"spin", spin},
     {"spin-briefly", spin_briefly}, {"mixed", mixed}, {"read-ahead", read_ahead}, {"lamp", lamp},
+    {"warm-up", warm_up},
   };
   for (size_t i = 0; count == 2 && i < sizeof habits / sizeof *habits; i++) {
     if (strcmp(arguments[1], habits[i].name) == 0) {

@@ -20,3 +20,7 @@ expect_match out '^python3 +sleeps '
 cc -O2 -pthread -o helper "$(dirname "$0")/helper.c"
 expect_exit 3 bdn --settle 200ms ./helper lamp
 expect_match out '^Short-lived threads ran'
+
+# Startup that is resting when --settle ends isn't a brief spin.
+expect_exit 3 bdn --settle 200ms ./helper warm-up
+expect_match out '^helper/calibrate +undecided '
