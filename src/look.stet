@@ -8,6 +8,8 @@ pub fn Look.is_quiet(self) -> Bool { @used == Usage {} and not @ended_runnable }
 // Whether it ran for `percent` of the time. A thread that never slept did, however little of a
 // processor it was given.
 pub fn Look.was_busy(self, percent: Int) -> Bool {
+  claim result == is_busy(@used.cpu_ns, @used.sleeps, @ended_runnable, @length, percent)
+
   (@ended_runnable and @used.sleeps == 0) or fills(@used.cpu_ns, @length, percent)
 }
 
@@ -30,4 +32,14 @@ pub fn Look.differs_from(self, watch: Look) -> Bool {
 // Whether this much processor time is at least `percent` of `time`.
 pub fn fills(cpu_ns: Size, time: Duration, percent: Int) -> Bool {
   i128(cpu_ns) * 100 >= i128(time.micros()) * 1000 * percent
+}
+
+pub spec fn is_busy(
+  cpu_ns: Int,
+  sleeps: Int,
+  ended_runnable: Bool,
+  time: Duration,
+  percent: Int,
+) -> Bool {
+  (ended_runnable and sleeps == 0) or cpu_ns >= time.micros() * 10 * percent
 }

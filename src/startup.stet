@@ -2,6 +2,7 @@
 //
 // The gapless trials can end before such work does, so it seems to be what the pauses cost. But
 // it's done once, whereas a spin costs more the longer and the more often the thread waits.
+import ./look
 import ./study { Pace, Round }
 import ./trial { Label, Trial }
 
@@ -11,6 +12,14 @@ const busy_percent = 25
 // Whether the thread was still at work after --settle, on something that it only did once. That may
 // just be the work on the opening, which only matters if it would be taken for a spin.
 pub fn outlasts_settle(round: Round, label: Label, seems_to_spin: Bool) -> Bool {
+  claim if result {
+    was_busy_after_settle(round, label) and may_do_one_job(round, label)
+  }
+
+  claim if seems_to_spin and was_busy_after_settle(round, label) and does_one_job(round, label) {
+    result
+  }
+
   was_at_work(round, label)
     and costs_no_more_for_waiting(round, label)
     and (seems_to_spin or ignores_input(round, label))
@@ -24,6 +33,8 @@ fn ignores_input(round: Round, label: Label) -> Bool {
 }
 
 fn was_at_work(round: Round, label: Label) -> Bool {
+  claim result == was_busy_after_settle(round, label)
+
   Pace.all.any(pace => {
     settling = round.at(pace).settle.at(label)
     settling.ended_runnable and settling.was_busy(busy_percent)
@@ -32,27 +43,111 @@ fn was_at_work(round: Round, label: Label) -> Bool {
 
 // Whether no trial cost much more than one in which the thread was seen to finish.
 pub fn costs_no_more_for_waiting(round: Round, label: Label) -> Bool {
-  finished = finishing_trials(round, label).min_by(trial => trial.spent_by(label).total().cpu_ns)
-    else return false
+  claim if does_one_job(round, label) { result }
+  claim if result { may_do_one_job(round, label) }
 
-  // The allowance for noise leaves out what came before the first read, which could dwarf a spin.
-  spent = finished.spent_by(label)
-  noise_ns = (spent.run.total().cpu_ns + finished.settle.at(label).used.cpu_ns) / 4
+  finished = finishing_costs(round, label).min_by(cost => cost.total_ns) else return false
   round.trials().all(trial => {
-    trial.spent_by(label).total().cpu_ns <= spent.total().cpu_ns + noise_ns
+    trial.spent_by(label).total().cpu_ns <= finished.total_ns + finished.noise_ns
   })
 }
 
-fn finishing_trials(round: Round, label: Label) -> List<Trial> {
-  var trials = round.stalls_in_recording().filter(stall => {
-    run = stall.spent_by(label).run
-    stopped_near_the_end = run.early_watch.sleeps == 0 and run.runnable_halves == 1
-    not stall.watch().at(label).was_busy(busy_percent) or stopped_near_the_end
-  })
+type Cost { total_ns: Size, noise_ns: Size }
 
-  if round.survey.glances.last() is some(last) and not last.at(label).was_busy(busy_percent) {
-    trials.push(round.survey)
+fn cost_in(trial: Trial, label: Label) -> Cost {
+  claim result.total_ns == trial.total_ns(label)
+  claim result.total_ns + result.noise_ns == ceiling_ns(trial, label)
+
+  // The allowance for noise leaves out what came before the first read, which could dwarf a spin.
+  spent = trial.spent_by(label)
+  noise_ns = (spent.run.total().cpu_ns + trial.settle.at(label).used.cpu_ns) / 4
+  Cost { total_ns: spent.total().cpu_ns, noise_ns }
+}
+
+fn finishing_costs(round: Round, label: Label) -> List<Cost> {
+  claim every cost in result { is_ceiling(round, label, cost.total_ns + cost.noise_ns) }
+  claim result.is_empty() == not saw_the_end(round, label)
+
+  var costs = List<Cost>()
+  if has_finished(round.stall, label) { costs.push(cost_in(round.stall, label)) }
+  for follow_up in round.follow_ups {
+    if has_finished(follow_up.stall, label) { costs.push(cost_in(follow_up.stall, label)) }
   }
 
-  trials
+  if round.survey.glances.last() is some(last) and not last.at(label).was_busy(busy_percent) {
+    costs.push(cost_in(round.survey, label))
+  }
+
+  costs
+}
+
+// The header may set off more startup, so a stall before the first byte doesn't see the end of it.
+fn has_finished(stall: Trial, label: Label) -> Bool {
+  claim result == stall_saw_the_end(stall, label)
+
+  watch = stall.watch()
+  run = stall.spent_by(label).run
+  stopped_near_the_end = run.early_watch.sleeps == 0 and run.runnable_halves == 1
+  watch.after_bytes > 0 and (not watch.at(label).was_busy(busy_percent) or stopped_near_the_end)
+}
+
+// Whether a trial saw the thread come to rest, and each that did saw about all that it ever does.
+pub spec fn does_one_job(round: Round, label: Label) -> Bool {
+  saw_the_end(round, label) and every ceiling: Int {
+    if is_ceiling(round, label, ceiling) { never_exceeds(round, label, ceiling) }
+  }
+}
+
+// Whether that's true of even one of them.
+pub spec fn may_do_one_job(round: Round, label: Label) -> Bool {
+  any ceiling: Int {
+    is_ceiling(round, label, ceiling) and never_exceeds(round, label, ceiling)
+  }
+}
+
+spec fn never_exceeds(round: Round, label: Label, ceiling: Int) -> Bool {
+  every trial in round.listed_trials() { trial.total_ns(label) <= ceiling }
+}
+
+spec fn saw_the_end(round: Round, label: Label) -> Bool {
+  survey_saw_the_end(round.survey, label)
+    or stall_saw_the_end(round.stall, label)
+    or any follow_up in round.follow_ups { stall_saw_the_end(follow_up.stall, label) }
+}
+
+// Whether this is what the thread cost in a trial that saw it come to rest, allowing for noise.
+spec fn is_ceiling(round: Round, label: Label, ceiling: Int) -> Bool {
+  (survey_saw_the_end(round.survey, label) and ceiling == ceiling_ns(round.survey, label))
+    or (stall_saw_the_end(round.stall, label) and ceiling == ceiling_ns(round.stall, label))
+    or any follow_up in round.follow_ups {
+      stall_saw_the_end(follow_up.stall, label) and ceiling == ceiling_ns(follow_up.stall, label)
+    }
+}
+
+spec fn ceiling_ns(trial: Trial, label: Label) -> Int {
+  trial.total_ns(label) + (trial.run_of(label).cpu_ns() + trial.settle.at(label).used.cpu_ns) / 4
+}
+
+spec fn stall_saw_the_end(stall: Trial, label: Label) -> Bool {
+  run = stall.run_of(label)
+  watch = run.early_watch.tally().plus(run.late_watch)
+  was_busy =
+    look.is_busy(watch.cpu_ns, watch.sleeps, run.runnable_halves == 2, stall.times.watch, 25)
+  (stall.watched?.after_bytes else 0) > 0
+    and (not was_busy or (run.early_watch.sleeps == 0 and run.runnable_halves == 1))
+}
+
+spec fn survey_saw_the_end(survey: Trial, label: Label) -> Bool {
+  glance = survey.glances.last() else return false
+  last = glance.at(label)
+  not look.is_busy(last.used.cpu_ns, last.used.sleeps, last.ended_runnable, last.length, 25)
+}
+
+// Whether the thread was ready to run, and had been busy, when --settle ended in some trial.
+pub spec fn was_busy_after_settle(round: Round, label: Label) -> Bool {
+  any trial in [round.burst, round.stream, round.slow, round.drip, round.stall] {
+    settling = trial.settle.at(label)
+    settling.ended_runnable
+      and look.is_busy(settling.used.cpu_ns, settling.used.sleeps, true, settling.length, 25)
+  }
 }

@@ -33,15 +33,16 @@ pub data Round {
 pub data FollowUp { gapless: Trial, stall: Trial }
 
 pub fn Round.trials(self) -> List<Trial> {
-  claim identical(
-    result,
-    [@burst, @stream, @slow, @drip, @stall, @survey]
-      + @follow_ups.flat_map(follow_up => [follow_up.gapless, follow_up.stall]),
-  )
+  claim identical(result, @listed_trials())
 
   var trials = Pace.all.map(pace => copy @at(pace))
   trials.push(@survey)
   trials + @follow_ups.flat_map(follow_up => [follow_up.gapless, follow_up.stall])
+}
+
+pub spec fn Round.listed_trials(self) -> [Trial] {
+  [@burst, @stream, @slow, @drip, @stall, @survey]
+    + @follow_ups.flat_map(follow_up => [follow_up.gapless, follow_up.stall])
 }
 
 // The main one comes first.

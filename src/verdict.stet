@@ -4,7 +4,7 @@ import ./ledger { Run }
 import ./look
 import ./startup
 import ./study { Round }
-import ./trial { Label }
+import ./trial { Label, Trial }
 import ./usage { Usage }
 
 pub type Habit = sleeps | polls | spins_endlessly | spins_briefly
@@ -38,10 +38,25 @@ pub fn judge_round(round: Round, label: Label, common: [Label]) -> Judgment {
   // It's only said to sleep, at once or after a brief spin, if it was still in every stall's watch.
   claim if result.habit is some(:sleeps | :spins_briefly) { was_always_still(round, label) }
 
+  // Startup that ends within --settle is never called spinning, since a spin has to show after it.
+  claim if result.habit == :spins_briefly {
+    costs_more_after_startup(round.drip, round.stream, label)
+  }
+
+  claim if result.habit == :spins_endlessly { some_stall_costs_more(round, label) }
+
+  // Nor is one piece of work that goes on later.
+  claim if startup.does_one_job(round, label) { result.habit != :spins_endlessly }
+  claim if startup.does_one_job(round, label) and result.habit == :spins_briefly {
+    is_plainly_repeated(round, label, result.found)
+  }
+
   main = Evidence.of(round, label, common)
   worst = first_worst(evidence.everywhere(round, label, common))
   is_throughout = judge(main) == judge(worst) and round.waits_alike(label)
   found = if is_throughout { main } else { worst }
+
+  proof costs_show_in_trials(round, label, common, found)
 
   habit = judge(found)
   stirred =
@@ -51,6 +66,11 @@ pub fn judge_round(round: Round, label: Label, common: [Label]) -> Judgment {
 }
 
 fn may_be_startup(round: Round, label: Label, found: Evidence) -> Bool {
+  claim if startup.does_one_job(round, label) and not result {
+    judge(found) != :spins_endlessly
+      and (judge(found) != :spins_briefly or is_plainly_repeated(round, label, found))
+  }
+
   is_endless = judge(found) is some(:spins_endlessly)
   seems_to_spin = is_endless or found.spin_ns() > 0
   if startup.outlasts_settle(round, label, seems_to_spin) { return true }
@@ -60,6 +80,27 @@ fn may_be_startup(round: Round, label: Label, found: Evidence) -> Bool {
   seems_to_spin
     and (is_endless or not found.grows_with_gaps())
     and startup.costs_no_more_for_waiting(round, label)
+}
+
+spec fn costs_more_after_startup(paused: Trial, gapless: Trial, label: Label) -> Bool {
+  paused.run_of(label).cpu_ns() > gapless.run_of(label).cpu_ns()
+}
+
+// Before the first byte, startup can spill into the stall, so there it's counted in both trials.
+spec fn some_stall_costs_more(round: Round, label: Label) -> Bool {
+  costs_more_after_startup(round.stall, round.burst, label) or any follow_up in round.follow_ups {
+    if follow_up.stall.watched?.after_bytes == 0 {
+      follow_up.stall.total_ns(label) > follow_up.gapless.total_ns(label)
+    } else {
+      costs_more_after_startup(follow_up.stall, follow_up.gapless, label)
+    }
+  }
+}
+
+// The thread was at rest after --settle, and then many gaps cost it over twice what a stall did.
+spec fn is_plainly_repeated(round: Round, label: Label, found: Evidence) -> Bool {
+  not startup.was_busy_after_settle(round, label)
+    and found.drip.waste_ns() > 2 * found.stall.waste_ns()
 }
 
 pub spec fn was_always_still(round: Round, label: Label) -> Bool {
@@ -150,5 +191,17 @@ pub fn agreed(findings: [Habit?]) -> Habit? {
     findings[0]
   } else {
     none
+  }
+}
+
+proof fn costs_show_in_trials(round: Round, label: Label, common: [Label], place: Evidence) {
+  require place.is_about_main_stall(round, label, common)
+    or any follow_up in round.follow_ups { place.is_about(follow_up, round, label, common) }
+  claim if place.stall.paused.cpu_ns() > place.stall.gapless.cpu_ns() {
+    some_stall_costs_more(round, label)
+  }
+
+  claim if place.drip.paused.cpu_ns() > place.drip.gapless.cpu_ns() {
+    costs_more_after_startup(round.drip, round.stream, label)
   }
 }
