@@ -1,5 +1,6 @@
 // Turns the rounds' measurements into a finding for each thread.
 import ./fit { Costs }
+import ./plain
 import ./study { Pace, Round }
 import ./trial { Label, Trial }
 import ./verdict { Habit }
@@ -49,6 +50,11 @@ pub fn analyze(rounds: [Round]) -> Analysis {
     }
   }
 
+  // A habit that's plain in every round is the verdict.
+  claim every finding in result.findings {
+    says_what_is_plain(finding, rounds, study.common_threads(rounds))
+  }
+
   // A program is only cleared if no thread at all ran in any stall's watch, with a row or without.
   claim if result.conclusion() is :all_sleep {
     every round in rounds { nothing_ran(round) }
@@ -73,6 +79,15 @@ pub fn analyze(rounds: [Round]) -> Analysis {
       rounds.flat_map(round => Pace.all.map(pace => F64(round.at(pace).cpu_ns_outside(common))))
     ),
     others_ran_in_watch: rounds.any(round => others_ran(round, common)),
+  }
+}
+
+spec fn says_what_is_plain(finding: Finding, rounds: [Round], common: [Label]) -> Bool {
+  every habit: Habit {
+    if rounds.size >= 2
+        and every round in rounds { plain.has_habit(habit, round, finding.label, common) } {
+      finding.habit() == habit
+    }
   }
 }
 
@@ -118,6 +133,8 @@ fn finding_for(label: Label, rounds: [Round], common: [Label]) -> Finding {
   claim if result.habit() is some(:sleeps | :spins_briefly) {
     every round in rounds { verdict.was_always_still(round, label) }
   }
+
+  claim says_what_is_plain(result, rounds, common)
 
   var by_round = List<Habit?>(), fits = List<Costs>(), places = List<Size>()
   for round in rounds {

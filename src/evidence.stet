@@ -47,10 +47,7 @@ pub fn everywhere(round: Round, label: Label, common: [Label]) -> List<Evidence>
     any place in result { place.is_about(follow_up, round, label, common) }
   }
 
-  claim every place in result {
-    place.is_about_main_stall(round, label, common)
-      or any follow_up in round.follow_ups { place.is_about(follow_up, round, label, common) }
-  }
+  claim every place in result { place.is_from(round, label, common) }
 
   main = Evidence.of(round, label, common)
   places = [main] + round.follow_ups.map(follow_up => main.at(follow_up, label, common))
@@ -70,6 +67,11 @@ fn Evidence.at(self, follow_up: FollowUp, label: Label, common: [Label]) -> Evid
   }
 
   Evidence { ..self, after_bytes, stall }
+}
+
+pub spec fn Evidence.is_from(self, round: Round, label: Label, common: [Label]) -> Bool {
+  @is_about_main_stall(round, label, common)
+    or any follow_up in round.follow_ups { @is_about(follow_up, round, label, common) }
 }
 
 pub spec fn Evidence.is_about_main_stall(

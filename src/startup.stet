@@ -46,39 +46,26 @@ pub fn costs_no_more_for_waiting(round: Round, label: Label) -> Bool {
   claim if does_one_job(round, label) { result }
   claim if result { may_do_one_job(round, label) }
 
-  finished = finishing_costs(round, label).min_by(cost => cost.total_ns) else return false
+  finished = finishing_trials(round, label).min_by(trial => trial.spent_by(label).total().cpu_ns)
+    else return false
+
+  // The allowance for noise leaves out what came before the first read, which could dwarf a spin.
+  spent = finished.spent_by(label)
+  noise_ns = (spent.run.total().cpu_ns + finished.settle.at(label).used.cpu_ns) / 4
   round.trials().all(trial => {
-    trial.spent_by(label).total().cpu_ns <= finished.total_ns + finished.noise_ns
+    trial.spent_by(label).total().cpu_ns <= spent.total().cpu_ns + noise_ns
   })
 }
 
-type Cost { total_ns: Size, noise_ns: Size }
+fn finishing_trials(round: Round, label: Label) -> List<Trial> {
+  claim identical(result, trials_that_saw_the_end(round, label))
 
-fn cost_in(trial: Trial, label: Label) -> Cost {
-  claim result.total_ns == trial.total_ns(label)
-  claim result.total_ns + result.noise_ns == ceiling_ns(trial, label)
-
-  // The allowance for noise leaves out what came before the first read, which could dwarf a spin.
-  spent = trial.spent_by(label)
-  noise_ns = (spent.run.total().cpu_ns + trial.settle.at(label).used.cpu_ns) / 4
-  Cost { total_ns: spent.total().cpu_ns, noise_ns }
-}
-
-fn finishing_costs(round: Round, label: Label) -> List<Cost> {
-  claim every cost in result { is_ceiling(round, label, cost.total_ns + cost.noise_ns) }
-  claim result.is_empty() == not saw_the_end(round, label)
-
-  var costs = List<Cost>()
-  if has_finished(round.stall, label) { costs.push(cost_in(round.stall, label)) }
-  for follow_up in round.follow_ups {
-    if has_finished(follow_up.stall, label) { costs.push(cost_in(follow_up.stall, label)) }
-  }
-
+  var trials = round.stalls().filter(stall => has_finished(stall, label))
   if round.survey.glances.last() is some(last) and not last.at(label).was_busy(busy_percent) {
-    costs.push(cost_in(round.survey, label))
+    trials.push(round.survey)
   }
 
-  costs
+  trials
 }
 
 // The header may set off more startup, so a stall before the first byte doesn't see the end of it.
@@ -93,37 +80,29 @@ fn has_finished(stall: Trial, label: Label) -> Bool {
 
 // Whether a trial saw the thread come to rest, and each that did saw about all that it ever does.
 pub spec fn does_one_job(round: Round, label: Label) -> Bool {
-  saw_the_end(round, label) and every ceiling: Int {
-    if is_ceiling(round, label, ceiling) { never_exceeds(round, label, ceiling) }
-  }
+  endings = trials_that_saw_the_end(round, label)
+  endings.size > 0 and every trial in endings { saw_it_all(trial, round, label) }
 }
 
-// Whether that's true of even one of them.
+// Whether that's true of the one in which it cost the least.
 pub spec fn may_do_one_job(round: Round, label: Label) -> Bool {
-  any ceiling: Int {
-    is_ceiling(round, label, ceiling) and never_exceeds(round, label, ceiling)
+  endings = trials_that_saw_the_end(round, label)
+  any trial in endings {
+    saw_it_all(trial, round, label)
+      and every other in endings { trial.total_ns(label) <= other.total_ns(label) }
   }
 }
 
-spec fn never_exceeds(round: Round, label: Label, ceiling: Int) -> Bool {
-  every trial in round.listed_trials() { trial.total_ns(label) <= ceiling }
+spec fn saw_it_all(trial: Trial, round: Round, label: Label) -> Bool {
+  every other in round.listed_trials() { other.total_ns(label) <= ceiling_ns(trial, label) }
 }
 
-spec fn saw_the_end(round: Round, label: Label) -> Bool {
-  survey_saw_the_end(round.survey, label)
-    or stall_saw_the_end(round.stall, label)
-    or any follow_up in round.follow_ups { stall_saw_the_end(follow_up.stall, label) }
+spec fn trials_that_saw_the_end(round: Round, label: Label) -> [Trial] {
+  stalls = round.listed_stalls().filter(stall => stall_saw_the_end(stall, label))
+  if survey_saw_the_end(round.survey, label) { stalls + [round.survey] } else { stalls }
 }
 
-// Whether this is what the thread cost in a trial that saw it come to rest, allowing for noise.
-spec fn is_ceiling(round: Round, label: Label, ceiling: Int) -> Bool {
-  (survey_saw_the_end(round.survey, label) and ceiling == ceiling_ns(round.survey, label))
-    or (stall_saw_the_end(round.stall, label) and ceiling == ceiling_ns(round.stall, label))
-    or any follow_up in round.follow_ups {
-      stall_saw_the_end(follow_up.stall, label) and ceiling == ceiling_ns(follow_up.stall, label)
-    }
-}
-
+// What the thread cost in a trial, with an allowance for noise.
 spec fn ceiling_ns(trial: Trial, label: Label) -> Int {
   trial.total_ns(label) + (trial.run_of(label).cpu_ns() + trial.settle.at(label).used.cpu_ns) / 4
 }

@@ -47,11 +47,14 @@ pub spec fn Round.listed_trials(self) -> [Trial] {
 
 // The main one comes first.
 pub fn Round.stalls(self) -> List<Trial> {
-  claim result.size == 1 + @follow_ups.size and identical(result[0], @stall)
-  claim every index, follow_up in @follow_ups { identical(result[1 + index], follow_up.stall) }
+  claim identical(result, @listed_stalls())
 
   var stalls: List<Trial> = [@stall]
   stalls + @follow_ups.map(follow_up => follow_up.stall)
+}
+
+pub spec fn Round.listed_stalls(self) -> [Trial] {
+  [@stall] + @follow_ups.map(follow_up => follow_up.stall)
 }
 
 pub type Pace = burst | stream | slow | drip | stall

@@ -2,6 +2,7 @@
 import ./evidence { Evidence }
 import ./ledger { Run }
 import ./look
+import ./plain { Watch }
 import ./startup
 import ./study { Round }
 import ./trial { Label, Trial }
@@ -51,24 +52,58 @@ pub fn judge_round(round: Round, label: Label, common: [Label]) -> Judgment {
     is_plainly_repeated(round, label, result.found)
   }
 
+  // A plain case isn't left undecided, or given another habit.
+  claim every habit: Habit {
+    if plain.has_habit(habit, round, label, common) { result.habit == habit }
+  }
+
+  worst = worst_wait(round, label, common)
+  proof costs_show_in_trials(round, label, common, worst.found)
+  proof gaps_show_in_evidence(round, label, common, worst.found)
+
+  stirred = worst.habit is some(:sleeps)
+    and not round.survey.glances.all(glance => glance.at(label).is_quiet())
+  if stirred or may_be_startup(round, label, worst.found) {
+    Judgment { ..worst, habit: none }
+  } else {
+    worst
+  }
+}
+
+// What the stalls say, before any doubt about startup or the survey.
+fn worst_wait(round: Round, label: Label, common: [Label]) -> Judgment {
+  spec watches = plain.watches(round, label, common)
+  claim result.found.is_from(round, label, common) and result.habit == judge(result.found)
+  claim every place in evidence.everywhere(round, label, common) {
+    severity(judge(place)) <= severity(result.habit)
+  }
+
+  claim if result.habit is some(:sleeps | :spins_briefly) { was_always_still(round, label) }
+  claim watches.has(watch_of(result.found))
+  claim if watches.has(:running) { result.habit == :spins_endlessly }
+  claim if watches.has(:waking) { severity(result.habit) >= severity(:polls) }
+
   main = Evidence.of(round, label, common)
-  worst = first_worst(evidence.everywhere(round, label, common))
+  places = evidence.everywhere(round, label, common)
+  proof watches_show_in_evidence(round, label, common, places)
+
+  worst = first_worst(places)
   is_throughout = judge(main) == judge(worst) and round.waits_alike(label)
   found = if is_throughout { main } else { worst }
-
-  proof costs_show_in_trials(round, label, common, found)
-
-  habit = judge(found)
-  stirred =
-    habit is some(:sleeps) and not round.survey.glances.all(glance => glance.at(label).is_quiet())
-  is_in_doubt = stirred or may_be_startup(round, label, found)
-  Judgment { habit: if is_in_doubt { none } else { habit }, found, is_throughout }
+  Judgment { habit: judge(found), found, is_throughout }
 }
 
 fn may_be_startup(round: Round, label: Label, found: Evidence) -> Bool {
   claim if startup.does_one_job(round, label) and not result {
     judge(found) != :spins_endlessly
       and (judge(found) != :spins_briefly or is_plainly_repeated(round, label, found))
+  }
+
+  claim if result {
+    startup.may_do_one_job(round, label)
+      and (startup.was_busy_after_settle(round, label)
+        or judge(found) == :spins_endlessly
+        or found.spin_ns() > 0)
   }
 
   is_endless = judge(found) is some(:spins_endlessly)
@@ -126,6 +161,13 @@ fn first_worst(places: [Evidence]) -> Evidence {
   require not places.is_empty()
   claim places.has(result)
   claim every place in places { severity(judge(place)) <= severity(judge(result)) }
+  claim every place in places {
+    match watch_of(place) {
+      :running => judge(result) == :spins_endlessly
+      :waking => severity(judge(result)) >= severity(:polls)
+      :still | :unclear => true
+    }
+  }
 
   var worst = places[0]
   for place in places {
@@ -149,6 +191,13 @@ pub fn judge(found: Evidence) -> Habit? {
     found.stall.paused.early_watch.sleeps > 0 and found.stall.paused.late_watch.sleeps > 0
   }
 
+  claim match watch_of(found) {
+    :running => result == :spins_endlessly
+    :waking => result == :polls
+    :still => result == if found.spin_ns() > 0 { Habit.spins_briefly } else { :sleeps }
+    :unclear => true
+  }
+
   run = found.stall.paused
   watch = run.watch()
   if watch == Usage {} and run.runnable_halves == 0 {
@@ -169,6 +218,12 @@ pub fn judge(found: Evidence) -> Habit? {
   // A light poller's time can be lost in the noise of its work, but is too little for a backlog.
   if may_be_backlog and look.fills(watch.cpu_ns, length, percent: 5) { return none }
   if run.early_watch.sleeps > 0 and run.late_watch.sleeps > 0 { :polls } else { none }
+}
+
+spec fn watch_of(found: Evidence) -> Watch {
+  stall = found.stall
+  extra_ns = stall.paused.cpu_ns() - stall.gapless.cpu_ns() - stall.handed_over_ns
+  plain.watch_in(stall.paused, stall.times.watch, extra_ns)
 }
 
 spec fn costs_more_when_paused(comparison: evidence.Comparison) -> Bool {
@@ -195,13 +250,36 @@ pub fn agreed(findings: [Habit?]) -> Habit? {
 }
 
 proof fn costs_show_in_trials(round: Round, label: Label, common: [Label], place: Evidence) {
-  require place.is_about_main_stall(round, label, common)
-    or any follow_up in round.follow_ups { place.is_about(follow_up, round, label, common) }
+  require place.is_from(round, label, common)
   claim if place.stall.paused.cpu_ns() > place.stall.gapless.cpu_ns() {
     some_stall_costs_more(round, label)
   }
 
   claim if place.drip.paused.cpu_ns() > place.drip.gapless.cpu_ns() {
     costs_more_after_startup(round.drip, round.stream, label)
+  }
+}
+
+proof fn gaps_show_in_evidence(round: Round, label: Label, common: [Label], place: Evidence) {
+  require place.is_from(round, label, common)
+  claim if place.spin_ns() returns spin_ns {
+    if plain.gaps_cost_little(round, label) { spin_ns == 0 }
+  }
+
+  claim if place.spin_ns() returns spin_ns {
+    if plain.gaps_cost_much(round, label, common) and watch_of(place) is :still { spin_ns > 0 }
+  }
+}
+
+proof fn watches_show_in_evidence(round: Round, label: Label, common: [Label], places: [Evidence]) {
+  require every place in places { place.is_from(round, label, common) }
+  require any place in places { place.is_about_main_stall(round, label, common) }
+  require every follow_up in round.follow_ups {
+    any place in places { place.is_about(follow_up, round, label, common) }
+  }
+
+  claim every place in places { plain.watches(round, label, common).has(watch_of(place)) }
+  claim every watch in plain.watches(round, label, common) {
+    any place in places { watch_of(place) == watch }
   }
 }

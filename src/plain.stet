@@ -1,0 +1,100 @@
+// The cases in which a thread's habit is plain from the trials alone. Claims use these to rule out
+// an answer of undecided, so they're stated apart from the code that judges, with their own limits.
+import ./evidence
+import ./ledger { Run }
+import ./startup
+import ./study { FollowUp, Round }
+import ./trial { Label, Trial }
+import ./usage { Usage }
+import ./verdict { Habit }
+
+pub spec fn has_habit(habit: Habit, round: Round, label: Label, common: [Label]) -> Bool {
+  all_watches = watches(round, label, common)
+  is_always_still = every watch in all_watches { watch is :still }
+  costs_more_for_waiting = not startup.may_do_one_job(round, label)
+  is_settled = not startup.was_busy_after_settle(round, label) and gaps_cost_little(round, label)
+  match habit {
+    :spins_endlessly => all_watches.has(:running) and costs_more_for_waiting
+    :polls => all_watches.has(:waking)
+      and (costs_more_for_waiting or is_settled)
+      and every watch in all_watches { watch is :waking | :still }
+    :spins_briefly =>
+      is_always_still and gaps_cost_much(round, label, common) and costs_more_for_waiting
+    :sleeps => is_always_still and is_settled and every glance in round.survey.glances {
+      glance.at(label).used == Usage {} and not glance.at(label).ended_runnable
+    }
+  }
+}
+
+pub type Watch = still | waking | running | unclear
+
+// What a thread did in a watch, when the whole stall cost it `extra_ns` more than its gapless twin.
+pub spec fn watch_in(run: Run, length: Duration, extra_ns: Int) -> Watch {
+  (early, late) = (run.early_watch, run.late_watch)
+  if early == Usage {} and late == Usage {} and run.runnable_halves == 0 { return :still }
+
+  cpu_ns = early.cpu_ns + late.cpu_ns
+  is_backlog = extra_ns * 2 < cpu_ns
+  is_light = cpu_ns < percent_of(length, 5)
+  most_of_half_ns = percent_of(length / 2, 90)
+  if early.sleeps == 0 and late.sleeps == 0 {
+    kept_running = run.runnable_halves == 2 or (early.cpu_ns > 0 and late.cpu_ns > 0)
+    if kept_running and cpu_ns > 0 and not is_backlog { :running } else { :unclear }
+  } else if min(early.cpu_ns, late.cpu_ns) >= most_of_half_ns {
+    if most_of_half_ns > 0 and not is_backlog { :running } else { :unclear }
+  } else if early.sleeps > 0 and late.sleeps > 0 and (is_light or not is_backlog) {
+    :waking
+  } else {
+    :unclear
+  }
+}
+
+spec fn percent_of(time: Duration, percent: Int) -> Int { time.micros() * 10 * percent }
+
+pub spec fn watches(round: Round, label: Label, common: [Label]) -> [Watch] {
+  [main_watch(round, label, common)]
+    + round.follow_ups.map(follow_up => later_watch(follow_up, label, common))
+}
+
+pub spec fn main_watch(round: Round, label: Label, common: [Label]) -> Watch {
+  extra = extra_ns(round.burst, round.stall, label, common)
+  watch_in(round.stall.run_of(label), round.stall.times.watch, extra)
+}
+
+// Before the first byte, the extra cost includes any difference in startup.
+pub spec fn later_watch(follow_up: FollowUp, label: Label, common: [Label]) -> Watch {
+  FollowUp { gapless, stall } = follow_up
+  extra = if stall.watched?.after_bytes == 0 {
+    stall.total_ns(label) - gapless.total_ns(label) - evidence.saved_ns(gapless, stall, common)
+  } else {
+    extra_ns(gapless, stall, label, common)
+  }
+
+  watch_in(stall.run_of(label), stall.times.watch, extra)
+}
+
+// What pauses added to a thread's cost after startup, beyond work that it took over from others.
+spec fn extra_ns(gapless: Trial, paused: Trial, label: Label, common: [Label]) -> Int {
+  paused.run_of(label).cpu_ns()
+    - gapless.run_of(label).cpu_ns()
+    - evidence.saved_ns(gapless, paused, common)
+}
+
+// Whether the drip cost under 0.5 ms more than the stream for each gap that the slow trial lacks.
+pub spec fn gaps_cost_little(round: Round, label: Label) -> Bool {
+  round.drip.run_of(label).cpu_ns() - round.stream.run_of(label).cpu_ns()
+    < 500_000 * (round.drip.arrivals - round.slow.arrivals)
+}
+
+// Whether each of those gaps wasted at least 0.5 ms, and together they added a third to the work.
+pub spec fn gaps_cost_much(round: Round, label: Label, common: [Label]) -> Bool {
+  added_ns = waste_ns(round.stream, round.drip, label, common)
+    - waste_ns(round.burst, round.slow, label, common)
+  added_ns >= 500_000 * (round.drip.arrivals - round.slow.arrivals)
+    and added_ns * 3 >= round.stream.run_of(label).cpu_ns()
+}
+
+spec fn waste_ns(gapless: Trial, paused: Trial, label: Label, common: [Label]) -> Int {
+  run = paused.run_of(label)
+  max(min(extra_ns(gapless, paused, label, common), run.cpu_ns() - run.working.cpu_ns), 0)
+}
