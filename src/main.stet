@@ -1,5 +1,6 @@
 // bdn -i RECORDING [OPTIONS] PROGRAM [ARGUMENT...]
 import cli
+import exec
 import io
 import system
 import unix
@@ -10,6 +11,9 @@ import ./report
 import ./study { EndingsDiffer, RoundCount, Settings }
 import ./subject { Subject }
 import ./trial { TrialError }
+
+// Whatever is started is a tree, which is killed as a whole however this tool ends.
+claim before exec.start(_, options) { options.group is :tree(_) }
 
 type Span = Duration where it > 0s, "must be more than 0s"
 

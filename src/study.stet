@@ -1,7 +1,7 @@
 // The experiment: several rounds, each with one trial at every pace, and a survey of the other
 // places where the program may have to wait.
 import ./plan { ArrivalCount, Plan, Rhythm, opening_arrivals }
-import ./subject { Ending }
+import ./subject { Ending, Subject }
 import ./trial { Glance, Label, Trial }
 
 pub type RoundCount = Int where it >= 2, "must be at least 2, so that trials can agree"
@@ -81,7 +81,17 @@ const survey_arrivals = 5
 pub fn run(recording: [u8], settings: Settings, announce: fn(Int)) -> List<Round> {
   require settings.arrivals <= plan.most_arrivals(recording.size)
   claim before trial.run(bytes, _, _) { bytes == recording }
+  claim never uses Subject except [trial.run]
   claim if succeeds { result.size == settings.rounds }
+
+  // Rounds are only compared if every trial ended in the same way.
+  claim if succeeds {
+    every round in result {
+      every each_trial in round.listed_trials() {
+        each_trial.outcome.ending == result[0].burst.outcome.ending
+      }
+    }
+  }
 
   var rounds = List<Round>()
   for index in 0..settings.rounds {

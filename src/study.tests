@@ -1,5 +1,5 @@
 import ./fake_helper { FakeHelper, Stage, Traits, Workload, quick_settings, study_of }
-import ./subject { Outcome, Subject }
+import ./subject { Outcome }
 
 test "every trial of every round gets the same bytes"
     with Subject = FakeHelper(Traits { pipe_size: 100 }) {

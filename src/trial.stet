@@ -147,6 +147,17 @@ pub fn run(recording: [u8], plan: Plan, patience: Duration) -> Trial {
 
   claim if succeeds { bytes_written() == recording.size }
 
+  // They all go to one new copy of the program, which takes the last of them before its input ends.
+  claim Subject.start.calls.size <= 1
+  claim before Subject.write(_) {
+    Subject.start returned :started and not Subject.end_input called
+  }
+
+  claim before Subject.end_input() {
+    bytes_written() == recording.size
+      and after Subject.write(_) returned _ { Subject.is_drained returned true }
+  }
+
   // Time is only charged as idle while the pipe is open, and has been seen empty since the last
   // write.
   claim before Ledger.record(_, phase, _) {

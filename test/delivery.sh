@@ -47,8 +47,22 @@ expect_exit 2 bdn --patience 1s sh -c 'echo $$ > stuck; cat; exec sleep 60'
 expect_match err 'still running 1s after its input ended, and has to exit'
 expect_gone stuck
 
-# Even if the tool is killed, the program's own children don't outlive it.
-"$PROGRAM" -i recording sh -c 'sleep 60 & echo $! > child.new; mv child.new child; wait' &
-for _ in $(seq 100); do [ -e child ] || sleep 0.1; done
-kill -9 $!
-expect_gone child
+# What the program leaves behind is gone before the next trial, and the last is gone at the end.
+expect_exit 0 bdn sh -c '
+  if [ -e left ] && [ -e "/proc/$(cat left)" ]; then touch outlived; fi
+  setsid sleep 60 & echo $! > left
+  exec cat'
+[ ! -e outlived ]
+expect_gone left
+
+# Even if the tool is killed, the program's own children don't outlive it, whatever they ignore.
+for signal in KILL TERM HUP; do
+  rm -f child
+  "$PROGRAM" -i recording sh -c '
+    trap "" TERM HUP
+    setsid sleep 60 & echo $! > child.new; mv child.new child; wait' &
+  for _ in $(seq 100); do [ -e child ] || sleep 0.1; done
+  [ -e "/proc/$(cat child)" ]
+  kill -s $signal $!
+  expect_gone child
+done
