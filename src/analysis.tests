@@ -266,3 +266,36 @@ test "a long spin that most trials only reach once can't be told from startup" {
   habit = analyze(study_of(Traits { stages: [stage] }, settings)).findings[0].habit()
   expect habit == if stage.habit == :spin(100ms) { some(Habit.spins_briefly) } else { none }
 }
+
+test "polling is given a place if it's much quicker in one stage, or stops in one" {
+  // A glance has to see four times the wake-ups of the whole watch, since they may come in bunches.
+  (usual, later): (fake_helper.Habit, fake_helper.Habit) =
+    each((:poll(500ms, 10us), :poll(1ms, 10us)), (:poll(10ms, 10us), :block))
+  late = Stage { from: 1350, to: 1801, habit: later }
+  finding = finding_of("helper", Traits { habit: usual, stages: [late] })
+  expect finding.habit() == :polls and finding.after_bytes == 0  // The earliest stall is named.
+}
+
+test "a place is only named if every round found one" {
+  stage = Stage { from: 1350, to: 1801, habit: :spin(forever) }
+  rounds = study_of(Traits { stages: [stage] }) + study_of(Traits { habit: :spin(forever) })
+  finding = analyze(rounds).findings[0]
+  expect finding.habit() == :spins_endlessly and finding.after_bytes is none
+}
+
+test "a wait that fits no habit doesn't hide polling or an endless spin elsewhere" {
+  way: Way = each(:polls, :spins_endlessly)
+  stage = Stage { from: 1350, to: 1801, habit: :spin(1200ms) }
+  expect finding_of("helper", Traits { habit: acted_out(way), stages: [stage] }).habit()?.name
+    == way.name
+}
+
+test "work that only just outlasts --settle is undecided, though it's too little to seem a spin" {
+  // The first is over before the survey's watch, and the second runs into a glance.
+  traits = each(
+    Traits { startup: 1s, loader: Loader { work: 1505ms } },
+    Traits { loader: Loader { work: 505ms, waits_for_header: true } },
+  )
+
+  expect finding_of("helper/loader", traits).by_round == [none, none]
+}

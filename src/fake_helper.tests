@@ -35,6 +35,7 @@ pub data Traits {
   ignores_end: Bool = false,
   loader: Loader? = none,
   companions: List<Companion> = [],
+  is_wrapped: Bool = false,  // A script runs it, and sleeps until it exits.
 }
 
 pub data Workload { startup_ms: u8, per_byte_us: u8, per_read_ms: u8, reads_ahead: Bool }
@@ -226,6 +227,10 @@ pub FakeHelper is Subject {
         state: if state.is_running(habit) { :runnable } else { :blocked },
       },
     ]
+    if @traits.is_wrapped {
+      readings.insert(0, Reading { id: 98, name: "sh", usage: Usage {} })
+    }
+
     if state.read_loader(@traits) is some(loader) { readings.push(loader) }
     :ok(readings + state.read_companions(@traits).filter(reading => reading.state is not :exited))
   }

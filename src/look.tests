@@ -13,6 +13,13 @@ test "sleeping, polling, polling faster and spinning all differ" {
   expect watches[one].differs_from(watches[other]) == (one != other)
 }
 
+test "a glance differs if it has four times the wake-ups, or lacks two that were due" {
+  watch = look_of(2s, 1ms, 20)
+  expect [83, 84].map(sleeps => look_of(2s, 1ms, sleeps).differs_from(watch)) == [false, true]
+  expect [5, 4].map(sleeps => look_of(2s, 1ms, sleeps).differs_from(watch)) == [false, true]
+  expect [199ms, 200ms].map(length => Look { length }.differs_from(watch)) == [false, true]
+}
+
 test "a spinner that's starved doesn't differ from one that isn't" {
   expect not look_of(2s, 0s, 0).differs_from(look_of(2s, 2s, 0))
   expect look_of(2s, 0s, 0).differs_from(look_of(2s, 1ms, 20))

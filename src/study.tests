@@ -1,4 +1,4 @@
-import ./fake_helper { FakeHelper, Stage, Traits, Workload, quick_settings, study_of }
+import ./fake_helper { Companion, FakeHelper, Stage, Traits, Workload, quick_settings, study_of }
 import ./subject { Outcome }
 
 test "every trial of every round gets the same bytes"
@@ -91,4 +91,30 @@ test "a helper that waits in one way throughout takes at most twice as long as f
   }
 
   expect Clock.monotonic() - began <= five_trials * 2
+}
+
+test "each glance is followed up, even if it isn't the first thread that stands out" {
+  place = each(0, 101, 441, 781, 1121, 1461)
+  stage = Stage { from: place, to: place + 1, habit: :poll(10ms, 10us) }
+  expect places_followed_up(Traits { stages: [stage], is_wrapped: each(false, true) }) == [place]
+}
+
+test "so is a thread that only lives until the first byte" {
+  lamp = Companion { name: "helper/lamp", habit: :spin(forever), to: 1 }
+  expect places_followed_up(Traits { companions: [lamp] }) == [0]
+}
+
+test "so is a thread that wanted to run before the first byte, and never got to" {
+  var round = copy study_of(Traits {})[0]
+  helper = Label { name: "helper" }
+  expect not round.needs_stall_before_first_byte([helper])
+
+  edit look = round.survey.glances[0].threads.get(helper) else panic("it lasted")
+  look.ended_runnable = true
+  expect round.needs_stall_before_first_byte([helper])
+}
+
+test "the survey's pauses after startup are all counted" {
+  // The watch, a glance before each of five arrivals, and a rest before all but the first.
+  expect study_of(Traits {})[0].survey.times.gaps == 2s + 40ms * 5 + 500ms * 4
 }
