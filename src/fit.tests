@@ -60,6 +60,19 @@ test "rounds are combined by their medians, and a spin needs all of them" {
   expect median([1.0, 2.0]) == 1.5
 }
 
+test "each cost is the median of its own kind" {
+  fitted = [4.0, 1.0, 90.0].map(value => Costs {
+    startup_ns: value,
+    per_byte_ns: value + 0.25,
+    per_arrival_ns: value + 0.5,
+    per_second_ns: value + 0.75,
+    wakeups_per_second: value + 1.0,
+    spin_ns: value + 1.25,
+  })
+
+  expect typical(each(fitted, fitted[1..] + fitted[..1], fitted[2..] + fitted[..2])) == fitted[0]
+}
+
 test "a stage's spin isn't startup, even if the survey got less of a processor" {
   stage = Stage { from: 0, to: 451, habit: :spin(forever) }
   var round = copy study_of(Traits { startup: 7ms, stages: [stage] })[0]

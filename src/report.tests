@@ -1,4 +1,4 @@
-import ./fake_helper { Loader, Stage, Traits, quick_settings, study_of }
+import ./fake_helper { Companion, Loader, Stage, Traits, quick_settings, study_of }
 import ./study { Settings }
 
 test "times" {
@@ -90,4 +90,53 @@ test "an endless spin in one stage is neither brief nor startup" {
 
   expect row_in(late) == "helper spins endlessly 1.00 ms 0 0 1.00 s 0.0"
   expect late.contains("keeps running with nothing to read after 1,461 bytes, using")
+}
+
+// The thread and the verdict in each row.
+fn verdicts_in(summary: Str) -> List<Text> {
+  rows = summary.lines()[3..].split_where(line => line.is_empty())[0]
+  rows.map(
+    row => row.split_text("  ")
+      .filter(cell => not cell.is_blank())[..2]
+      .map(cell => cell.trim())
+      .join(": ")
+  )
+}
+
+test "every finding has a row, with its own verdict" {
+  companions: List<Companion> = [
+    Companion { name: "worker", habit: :block },
+    Companion { name: "worker", habit: :poll(50ms, 20us) },
+    Companion { name: "usb", habit: :spin(forever) },
+    Companion { name: "lamp", habit: :spin(2s) },
+  ]
+
+  expect verdicts_in(summary_of(study_of(Traits { habit: :spin(5ms), companions }))) == [
+    "helper: spins briefly",
+    "worker: sleeps",
+    "worker #2: polls",
+    "usb: spins endlessly",
+    "lamp: undecided",
+  ]
+}
+
+test "a row says undecided if any one round differs" {
+  var rounds = study_of(Traits { habit: :spin(forever) })
+  rounds.insert(each(0..=2), study_of(Traits {})[0])
+  summary = summary_of(rounds)
+  expect verdicts_in(summary) == ["helper: undecided"] and not summary.contains("keeps running")
+}
+
+test "a passing thread that ran is mentioned, and so are the trials that found it" {
+  lamp = Companion { name: "helper/lamp", habit: :spin(forever), to: 1 }
+  summary = summary_of(study_of(Traits { companions: [lamp] }))
+  expect summary.contains("in 2 rounds of 6 trials, and 4 more for a closer look.")
+  expect summary.contains("Short-lived threads ran") and not summary.contains("Every thread")
+}
+
+test "a poller's explanation mentions a brief spin" {
+  var finding = copy analysis.analyze(study_of(Traits { habit: :poll(10ms, 30us) })).findings[0]
+  finding.costs.spin_ns = 5e6
+  expect explanation(finding) is some(words)
+    and words.ends_with("It also stays busy for about 5.00 ms when its input runs out")
 }
