@@ -108,6 +108,9 @@ pub fn run(recording: [u8], settings: Settings, announce: fn(Int)) -> List<Round
 }
 
 fn run_round(recording: [u8], settings: Settings) -> Round {
+  // The round holds as many trials as were run, so no stall is run and then forgotten.
+  claim if succeeds { trial.run.calls.size == 6 + 2 * result.follow_ups.size }
+
   many = settings.arrivals
   few = many / 8
   burst = run_trial(recording, settings, few, :gapless)
@@ -136,6 +139,10 @@ fn run_round(recording: [u8], settings: Settings) -> Round {
 }
 
 fn add_follow_ups(edit round: Round, recording: [u8], settings: Settings, startup: Duration) {
+  claim if succeeds {
+    trial.run.calls.size == 2 * (round.follow_ups.size - (old round.follow_ups).size)
+  }
+
   common = common_threads([round])
   if round.needs_stall_before_first_byte(common) {
     round.follow_ups.push(run_follow_up(recording, settings, 0, startup))
