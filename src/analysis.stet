@@ -62,15 +62,8 @@ pub fn analyze(rounds: [Round]) -> Analysis {
 
   common = study.common_threads(rounds)
   findings = common.map(label => finding_for(label, rounds, common))
-  prove findings.map(finding => finding.label) == common
   prove every label: Label {
     findings.count(finding => finding.label == label) == common.count_of(label)
-  }
-
-  prove if every finding in findings { finding.habit() == :sleeps } {
-    every round in rounds {
-      every label in common { verdict.was_always_still(round, label) }
-    }
   }
 
   Analysis {

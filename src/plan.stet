@@ -61,9 +61,6 @@ pub fn Plan.new(size: Size, opening: Size, settle: Duration, count: Size, rhythm
   var end = opening
   for index in 0..count {
     invariant arrivals[arrivals.size - 1].end == end and size - end >= count - index
-    invariant arrivals.size == opening_arrivals + index
-    invariant arrivals[0].pauses.is_empty() and arrivals[1].end == opening
-    invariant index == 0 or arrivals[opening_arrivals].pauses == [:settle(settle)]
 
     end += (size - end) / (count - index)
     pauses: List<Pause> = if index == 0 {

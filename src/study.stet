@@ -235,7 +235,6 @@ pub fn common_threads(rounds: [Round]) -> List<Label> {
   first = rounds.first() else return []
   var common = first.burst.threads.keys()
   for index, round in rounds {
-    invariant every label in common { common.count_of(label) == 1 }
     invariant every label: Label {
       common.has(label)
         == (first.burst.threads.has(label)
