@@ -8,6 +8,9 @@
 - Should a run be allowed more time, to see whether a busy thread ever stops? Rule 9 can only be kept
   for startup that some trial sees the end of, or that comes before the program first reads. Longer
   loading in the background looks just like a thread that spins from launch, and is called that.
+  Nor can it be kept for work that only begins once the middle stall is over.
+- Is undecided right for a long spin in one short stage, when it costs as much in every trial as one
+  piece of startup would? The two can't be told apart, so rule 9 wins, and the exit code is 3.
 - Should a thread that only lives for one stage get a verdict? It has no costs to compare, so it gets no
   row. If it runs during a watch, the report says so, and the exit code is 3 unless another thread is
   wasteful.

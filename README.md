@@ -76,6 +76,10 @@ itself, and the table shows the medians.
 - Polling in one stage of the recording is only sure to be found if the thread wakes within a glance.
   That's 160 ms, or 20 ms for every 8 of `--arrivals`, and never more than `--watch`. For the same
   reason, a slow poller that stops in a late stage may be described as if it polled throughout.
+- Quicker polling in one stage is only noticed if a glance sees four times as many wake-ups as the whole
+  watch in the middle did. Otherwise the middle's rate is shown.
+- A thread that exits between two samples takes its last stretch with it. So one that starts and ends
+  within half of a watch isn't seen to run there, and only adds to the line for short-lived threads.
 - A brief spin is averaged over the recording, so one in a single stage looks shorter, or is missed.
   One before the first byte is counted as startup.
 - Where a thread is undecided because it's busy for a long time, a stage in which it never stops may be
@@ -91,20 +95,66 @@ itself, and the table shows the medians.
 
 ## What's proved, and what's only tested
 
-Proved, for any recording and any measurements:
+The proofs hold for any recording and any measurements. They don't say that a run finishes, or that it
+doesn't panic.
 
-- A trial that completes has written exactly the recording, in order, and all trials get the same one.
-- Time is only charged as idle if the pipe has been seen empty since the last write. A thread's account
-  adds up to its last reading, and what's charged to startup is charged to nothing else.
-- The time that's counted as waiting is no more than was charged as idle, and leaves at least what the
-  input cost with no pauses. A thread is only said to spin if pauses made it cost more.
-- A thread isn't said to sleep if its account shows that it ran, woke or was runnable in any stall's
-  watch, or if the survey recorded it doing so before the first byte or in a glance.
-- A thread that was found to spin endlessly at any stall is never said to poll, spin briefly or sleep.
-- A thread is classified only when there are two or more rounds and they all find the same habit.
+**Delivery.** A trial that completes has written exactly the recording, in order, to one new copy of the
+program. All trials get the same recording, and a study only completes if they all ended in the same way.
+The pipe itself is only tested.
 
-Only tested, against a simulated helper with known costs and against real programs: the pipe itself,
-reading /proc, posting readings to the right accounts, matching threads and trials with each other,
-where startup ends and that it isn't called spinning, where the survey looks, which places get a stall
-and that each of those is judged, the fitted costs, the thresholds between habits, printing the report,
-and that no process is left running.
+**Charging time.**
+
+- A sample charges each thread with all that it has used since its last reading, to one phase and no
+  other. That a thread gets exactly that much assumes that no sample lists it twice.
+- Each part of a pause is charged to its own phase: startup, a gap or one half of the watch. Time is only
+  charged as idle if the pipe has been seen empty since the last write.
+- All that's used until the opening has settled is charged to startup, apart from the waits that are
+  studied before the first byte. Nothing is once more input has been written.
+
+Reading /proc, how long the pauses are and where they come are only tested.
+
+**Which threads get a row.** A trial keeps each thread that lasted, under a label of its own. A thread gets
+one finding if it lasted in every trial and was watched in every round, and otherwise none. A program
+is only cleared if no thread that was sampled, with a row or without, ran in any stall's watch. It's only tested
+that lasting is measured just before the last arrival, that a label means the same thread in each trial,
+and that each finding is printed.
+
+**Work isn't waiting.** The time that's counted as waiting is no more than was charged as idle. It leaves
+at least what the input cost with no pauses, and all that other threads used less of. A thread is only said
+to spin if pauses made it cost more. That the two trials being compared differ only in their pauses is only
+tested.
+
+**Waste isn't excused.**
+
+- A round keeps as many trials as it ran, and every stall in it is judged.
+- A thread that ran, woke or was runnable in any stall's watch is never said to sleep or to spin briefly.
+  One that the survey recorded doing so, before the first byte or in a glance, is never said to sleep.
+- A thread that was found to spin endlessly at any stall is never said to do anything milder.
+
+Where the survey looks, and which places get a stall, are only tested.
+
+**Startup isn't spinning.** A spin has to show as an extra cost after startup, or before the first byte, as
+an extra cost even with startup counted. Suppose that a trial saw a thread come to rest, and that no trial
+cost more than any that did, give or take a quarter of what it used after the opening. Then the thread is
+never said to spin endlessly. It's only said to spin briefly if it wasn't busy when `--settle` ended, and
+the drip wasted over twice what the stall did. It's only tested that real startup looks like that, and that
+a poller's explanation doesn't mention it as a spin.
+
+**Plain cases get a verdict.** A thread is classified exactly when there are two or more rounds and they all
+find the same habit. A round is sure to find that a thread
+
+- spins endlessly, if it ran through both halves of some watch, without sleeping or for 90% of each, and
+  at least half of that time was an extra cost that no work explains;
+- polls, if it woke in both halves of some watch without running that much, using under 5% of a processor
+  or at such an extra cost, and did the same or nothing in each of the others;
+- spins briefly, if it did nothing in any watch, and the drip's extra gaps wasted at least 0.5 ms each on
+  average, and added a third to its work;
+- sleeps, if it did nothing in any watch or glance, wasn't busy when `--settle` ended, and the drip's
+  extra gaps cost less than 0.5 ms each.
+
+The first three leave out a thread whose costs could be one piece of startup. src/plain.stet has the exact
+conditions. Between those cases, the thresholds are only tested.
+
+**Only tested,** against a simulated helper with known costs and against real programs, are the jobs named
+above, the fitted costs, the place that's named in an explanation, the report's wording, and that no
+process is left running.
