@@ -299,3 +299,7 @@ test "work that only just outlasts --settle is undecided, though it's too little
 
   expect finding_of("helper/loader", traits).by_round == [none, none]
 }
+
+test "an endless spin that only the survey waits long enough for isn't called brief" {
+  expect finding_of("helper", Traits { habit: :spin(5ms), timeout: 4s }).by_round == [none, none]
+}

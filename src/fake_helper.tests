@@ -26,6 +26,10 @@ pub data Companion { name: Text, habit: Habit, from: Size = 0, to: Size? = none 
 pub data Traits {
   habit: Habit = :block,  // Outside any stage.
   stages: List<Stage> = [],
+
+  // It spins endlessly once its waits add up to this, like a loop that never resets select's
+  // timeout.
+  timeout: Duration = forever,
   startup: Duration = 0s,
   per_byte: Duration = 0s,
   per_read: Duration = 0s,
@@ -50,7 +54,8 @@ pub fn Workload.with_habit(self, habit: Habit) -> Traits {
   }
 }
 
-fn Traits.habit_after(self, bytes: Size) -> Habit {
+fn Traits.habit_after(self, bytes: Size, waited: Duration) -> Habit {
+  if waited >= @timeout { return :spin(forever) }
   @stages.first_where(stage => stage.from <= bytes < stage.to)?.habit else @habit
 }
 
@@ -66,6 +71,7 @@ type State {
   pipe: List<u8> = [],
   has_input_ended: Bool = false,
   idle_for: Duration = 0s,
+  waited: Duration = 0s,  // Since launch.
   cpu: Duration = 0s,
   sleeps: Size = 0,
   has_exited: Bool = false,
@@ -103,7 +109,14 @@ fn FakeHelper.catch_up(edit self) {
       state.backlog -= work
       state.now += work
     } else {
-      state.idle(@traits.habit_after(received.size), now - state.now)
+      until_timeout = if state.waited < @traits.timeout {
+        @traits.timeout - state.waited
+      } else {
+        forever
+      }
+
+      habit = @traits.habit_after(received.size, state.waited)
+      state.idle(habit, min(now - state.now, until_timeout))
     }
   }
 }
@@ -125,6 +138,7 @@ fn State.idle(edit self, habit: Habit, time: Duration) {
   }
 
   @idle_for = to
+  @waited += time
   @now += time
 }
 
@@ -218,7 +232,7 @@ pub FakeHelper is Subject {
     if state.has_exited { return :ok([]) }
 
     usage = Usage { cpu_ns: state.cpu.micros() * 1000, sleeps: state.sleeps }
-    habit = @traits.habit_after(@received[@received.size - 1].size)
+    habit = @traits.habit_after(@received[@received.size - 1].size, state.waited)
     var readings: List<Reading> = [
       Reading {
         id: 100 + @received.size,
