@@ -303,3 +303,13 @@ test "work that only just outlasts --settle is undecided, though it's too little
 test "an endless spin that only the survey waits long enough for isn't called brief" {
   expect finding_of("helper", Traits { habit: :spin(5ms), timeout: 4s }).by_round == [none, none]
 }
+
+// In hundredths of a second. The survey has waited for 5.16 s when its last glance begins.
+type Timeout = Int where 0 <= it <= 515
+
+test "a thread that ends up spinning for good is never said to sleep afterward" (
+  hundredths: Timeout,
+) {
+  traits = Traits { habit: each(:block, :spin(5ms), :spin(300ms)), timeout: 10ms * hundredths }
+  expect finding_of("helper", traits).habit() is none | some(:spins_endlessly)
+}

@@ -31,6 +31,14 @@ pub fn judge_round(round: Round, label: Label, common: [Label]) -> Judgment {
     every place in evidence.everywhere(round, label, common) { judge(place) != :spins_endlessly }
   }
 
+  // Nor is one that the survey found running, with no sleep in a whole glance, said to spin
+  // briefly.
+  claim if result.habit == :spins_briefly {
+    every glance in round.survey.glances {
+      not glance.at(label).ended_runnable or glance.at(label).used.sleeps > 0
+    }
+  }
+
   // It only sleeps if it sleeps at every stall.
   claim if result.habit == :sleeps {
     every place in evidence.everywhere(round, label, common) { judge(place) == :sleeps }
