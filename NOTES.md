@@ -47,7 +47,8 @@
 - If a thread's worst habit is seen in several places but not in all, the earliest stall is named.
   Polling at least four times as often counts as waiting differently.
 - A thread that the first bytes start has no wait before them, so that isn't held to be a difference.
-- A thread that's active in the survey, but not in the stall that follows it up, isn't said to sleep.
+- A thread that's active in the survey, but not in the stall that follows it up, isn't said to sleep. If it
+  ran all through a glance, it isn't said to spin briefly either.
 - A helper that waits in the same way throughout takes at most twice as long as its burst, stream, slow,
   drip and stall trials. A spin that outlasts `--settle`, or wake-ups in bunches, can make it look as if
   it didn't.

@@ -129,6 +129,7 @@ tested.
 - A round keeps as many trials as it ran, and every stall in it is judged.
 - A thread that ran, woke or was runnable in any stall's watch is never said to sleep or to spin briefly.
   One that the survey recorded doing so, before the first byte or in a glance, is never said to sleep.
+  One that never slept in a glance is never said to spin briefly.
 - A thread that was found to spin endlessly at any stall is never said to do anything milder.
 
 Where the survey looks, and which places get a stall, are only tested.
@@ -147,8 +148,8 @@ find the same habit. A round is sure to find that a thread
   at least half of that time was an extra cost that no work explains;
 - polls, if it woke in both halves of some watch without running that much, using under 5% of a processor
   or at such an extra cost, and did the same or nothing in each of the others;
-- spins briefly, if it did nothing in any watch, and the drip's extra gaps wasted at least 0.5 ms each on
-  average, and added a third to its work;
+- spins briefly, if it did nothing in any watch, didn't run through any glance, and the drip's extra gaps
+  wasted at least 0.5 ms each on average, and added a third to its work;
 - sleeps, if it did nothing in any watch or glance, wasn't busy when `--settle` ended, and the drip's
   extra gaps cost less than 0.5 ms each.
 

@@ -2,6 +2,7 @@
 // an answer of undecided, so they're stated apart from the code that judges, with their own limits.
 import ./evidence
 import ./ledger { Run }
+import ./look { Look }
 import ./startup
 import ./study { FollowUp, Round }
 import ./trial { Label, Trial }
@@ -18,12 +19,18 @@ pub spec fn has_habit(habit: Habit, round: Round, label: Label, common: [Label])
     :polls => all_watches.has(:waking)
       and (costs_more_for_waiting or is_settled)
       and every watch in all_watches { watch is :waking | :still }
-    :spins_briefly =>
-      is_always_still and gaps_cost_much(round, label, common) and costs_more_for_waiting
+    :spins_briefly => is_always_still
+      and gaps_cost_much(round, label, common)
+      and costs_more_for_waiting
+      and every glance in round.survey.glances { not was_running(glance.at(label)) }
     :sleeps => is_always_still and is_settled and every glance in round.survey.glances {
       glance.at(label).used == Usage {} and not glance.at(label).ended_runnable
     }
   }
+}
+
+spec fn was_running(look: Look) -> Bool {
+  (look.ended_runnable and look.used.sleeps == 0) or look.used.cpu_ns >= percent_of(look.length, 90)
 }
 
 pub type Watch = still | waking | running | unclear

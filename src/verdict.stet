@@ -69,12 +69,20 @@ pub fn judge_round(round: Round, label: Label, common: [Label]) -> Judgment {
   proof costs_show_in_trials(round, label, common, worst.found)
   proof gaps_show_in_evidence(round, label, common, worst.found)
 
-  stirred = worst.habit is some(:sleeps)
-    and not round.survey.glances.all(glance => glance.at(label).is_quiet())
-  if stirred or may_be_startup(round, label, worst.found) {
+  if survey_contradicts(worst.habit, round, label) or may_be_startup(round, label, worst.found) {
     Judgment { ..worst, habit: none }
   } else {
     worst
+  }
+}
+
+// The survey waits for longer in all than any stall, so it can see what no stall repeats.
+fn survey_contradicts(habit: Habit?, round: Round, label: Label) -> Bool {
+  glances = round.survey.glances
+  match habit {
+    some(:sleeps) => glances.any(glance => not glance.at(label).is_quiet())
+    some(:spins_briefly) => glances.any(glance => glance.at(label).was_busy(percent: 90))
+    else => false
   }
 }
 
