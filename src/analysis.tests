@@ -313,3 +313,9 @@ test "a thread that ends up spinning for good is never said to sleep afterward" 
   traits = Traits { habit: each(:block, :spin(5ms), :spin(300ms)), timeout: 10ms * hundredths }
   expect finding_of("helper", traits).habit() is none | some(:spins_endlessly)
 }
+
+test "a thread that spins for most of half a watch, and then exits, isn't overlooked" {
+  // The stall begins after 951 bytes, and its watch 500 ms later.
+  passing = Companion { name: "helper/lamp", habit: :spin(forever), from: 951, lifetime: 1400ms }
+  expect analyze(study_of(Traits { companions: [passing] })).conclusion() == :inconclusive
+}

@@ -20,8 +20,14 @@ pub data Loader {
 }
 
 // A thread that takes no input. It lives while the helper has read at least `from` bytes, and fewer
-// than `to`.
-pub data Companion { name: Text, habit: Habit, from: Size = 0, to: Size? = none }
+// than `to`, for no longer than `lifetime`.
+pub data Companion {
+  name: Text,
+  habit: Habit,
+  from: Size = 0,
+  to: Size? = none,
+  lifetime: Duration = forever,
+}
 
 pub data Traits {
   habit: Habit = :block,  // Outside any stage.
@@ -179,12 +185,13 @@ fn State.read_companions(self, traits: Traits) -> List<Reading> {
     started = @time_of(companion.from) else continue
     ended = if companion.to is some(bytes) { @time_of(bytes) } else { none }
     var own = State { now: started, backlog: 0s }
-    own.idle(companion.habit, (ended else @now) - started)
+    age = min((ended else @now) - started, companion.lifetime)
+    own.idle(companion.habit, age)
     readings.push(Reading {
       id,
       name: companion.name,
       usage: Usage { cpu_ns: own.cpu.micros() * 1000, sleeps: own.sleeps },
-      state: if ended is not none {
+      state: if ended is not none or age == companion.lifetime {
         :exited
       } else if own.is_running(companion.habit) {
         :runnable
