@@ -60,6 +60,13 @@ pub fn analyze(rounds: [Round]) -> Analysis {
     every round in rounds { nothing_ran(round) }
   }
 
+  // The same goes for the survey's glances, whether or not a stall repeated what they saw.
+  claim if result.conclusion() is :all_sleep {
+    every round in rounds {
+      every glance in round.survey.glances { glance.cpu_ns == 0 }
+    }
+  }
+
   common = study.common_threads(rounds)
   findings = common.map(label => finding_for(label, rounds, common))
   prove every label: Label {

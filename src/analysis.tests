@@ -319,3 +319,15 @@ test "a thread that spins for most of half a watch, and then exits, isn't overlo
   passing = Companion { name: "helper/lamp", habit: :spin(forever), from: 951, lifetime: 1400ms }
   expect analyze(study_of(Traits { companions: [passing] })).conclusion() == :inconclusive
 }
+
+// In hundredths of a second. Each watch and glance begins just over 500 ms into its wait.
+type Lifetime = Int where 52 <= it <= 600
+
+test "a program isn't cleared if a thread is awake in a watch or a glance, whenever it exits" (
+  hundredths: Lifetime,
+) {
+  from = each(0, 101, 951, 1461)
+  habit: fake_helper.Habit = each(:poll(10ms, 20us), :spin(forever))
+  passing = Companion { name: "helper/lamp", habit, from, lifetime: 10ms * hundredths }
+  expect analyze(study_of(Traits { companions: [passing] })).conclusion() != :all_sleep
+}
