@@ -40,8 +40,8 @@
 - Threads are matched between trials by their process's name, their own name, and the order in which
   namesakes appeared. Namesakes are shown as `name #2`.
 - A thread gets a row only if it was alive just before the last arrival in every trial, and all through
-  one stall's watch in every round. The rest are summed in one line. If they ran during a stall's watch,
-  the exit code isn't 0.
+  one stall's watch in every round. The rest are summed in one line. If they ran during a watch or a
+  glance, the exit code isn't 0. Exiting counts as running, even for a timer that slept until then.
 - A wait that fits no habit ranks between polling and a brief spin. So a thread with one is undecided,
   unless it polls or spins endlessly elsewhere.
 - If a thread's worst habit is seen in several places but not in all, the earliest stall is named.

@@ -30,7 +30,7 @@ pub data Analysis {
 
   // About the threads that didn't last through every trial, and so have no finding.
   others_ns: F64,  // In a typical trial.
-  others_ran_in_watch: Bool,
+  others_ran_while_idle: Bool,
 }
 
 pub fn analyze(rounds: [Round]) -> Analysis {
@@ -55,7 +55,8 @@ pub fn analyze(rounds: [Round]) -> Analysis {
     says_what_is_plain(finding, rounds, study.common_threads(rounds))
   }
 
-  // A program is only cleared if no thread at all ran in any stall's watch, with a row or without.
+  // A program is only cleared if no thread at all ran or exited in any stall's watch, with a row or
+  // without.
   claim if result.conclusion() is :all_sleep {
     every round in rounds { nothing_ran(round) }
   }
@@ -63,7 +64,7 @@ pub fn analyze(rounds: [Round]) -> Analysis {
   // The same goes for the survey's glances, whether or not a stall repeated what they saw.
   claim if result.conclusion() is :all_sleep {
     every round in rounds {
-      every glance in round.survey.glances { glance.cpu_ns == 0 }
+      every glance in round.survey.glances { glance.cpu_ns == 0 and not glance.lost_thread }
     }
   }
 
@@ -78,7 +79,9 @@ pub fn analyze(rounds: [Round]) -> Analysis {
     others_ns: fit.median(
       rounds.flat_map(round => Pace.all.map(pace => F64(round.at(pace).cpu_ns_outside(common))))
     ),
-    others_ran_in_watch: rounds.any(round => others_ran(round, common)),
+    others_ran_while_idle: rounds.any(
+      round => others_ran(round, common) or others_ran_in_survey(round, common)
+    ),
   }
 }
 
@@ -92,8 +95,20 @@ spec fn says_what_is_plain(finding: Finding, rounds: [Round], common: [Label]) -
 }
 
 spec fn nothing_ran(round: Round) -> Bool {
-  round.stall.watch_cpu_ns == 0
-    and every follow_up in round.follow_ups { follow_up.stall.watch_cpu_ns == 0 }
+  nothing_ran_in(round.stall)
+    and every follow_up in round.follow_ups { nothing_ran_in(follow_up.stall) }
+}
+
+spec fn nothing_ran_in(stall: Trial) -> Bool {
+  stall.watch_cpu_ns == 0 and stall.watched?.lost_thread == false
+}
+
+fn others_ran_in_survey(round: Round, common: [Label]) -> Bool {
+  claim if not result and every label in common { verdict.was_quiet_in_survey(round, label) } {
+    every glance in round.survey.glances { glance.cpu_ns == 0 and not glance.lost_thread }
+  }
+
+  round.survey.glances.any(glance => glance.others_ran(common))
 }
 
 fn others_ran(round: Round, common: [Label]) -> Bool {
@@ -110,17 +125,18 @@ fn others_ran(round: Round, common: [Label]) -> Bool {
 fn others_ran_in(stall: Trial, common: [Label]) -> Bool {
   claim result == has_unclaimed_time(stall, common)
   claim if every label in common { verdict.was_still(stall.run_of(label)) } {
-    result == (stall.watch_cpu_ns > 0)
+    result == not nothing_ran_in(stall)
   }
 
   stall.watch().others_ran(common)
 }
 
-// Whether more was used in the watch than these threads account for.
+// Whether more was used in the watch than these threads account for, counting any exit.
 spec fn has_unclaimed_time(stall: Trial, labels: [Label]) -> Bool {
-  stall.watch_cpu_ns > labels.sum(
-    label => stall.run_of(label).early_watch.cpu_ns + stall.run_of(label).late_watch.cpu_ns
-  )
+  stall.watched?.lost_thread == true
+    or stall.watch_cpu_ns > labels.sum(
+      label => stall.run_of(label).early_watch.cpu_ns + stall.run_of(label).late_watch.cpu_ns
+    )
 }
 
 fn finding_for(label: Label, rounds: [Round], common: [Label]) -> Finding {
@@ -132,6 +148,10 @@ fn finding_for(label: Label, rounds: [Round], common: [Label]) -> Finding {
 
   claim if result.habit() is some(:sleeps | :spins_briefly) {
     every round in rounds { verdict.was_always_still(round, label) }
+  }
+
+  claim if result.habit() == :sleeps {
+    every round in rounds { verdict.was_quiet_in_survey(round, label) }
   }
 
   claim says_what_is_plain(result, rounds, common)
@@ -158,7 +178,7 @@ pub fn Analysis.conclusion(self) -> Conclusion {
   // A program isn't cleared on no evidence, or while any thread is in doubt.
   claim (result is :all_sleep)
     == (not @findings.is_empty()
-      and not @others_ran_in_watch
+      and not @others_ran_while_idle
       and every finding in @findings { finding.habit() == :sleeps })
 
   // One wasteful thread is enough, whatever is in doubt about the others.
@@ -171,7 +191,7 @@ pub fn Analysis.conclusion(self) -> Conclusion {
   }
 
   is_in_doubt = @findings.is_empty()
-    or @others_ran_in_watch
+    or @others_ran_while_idle
     or @findings.any(finding => finding.habit() is none)
   if is_in_doubt { :inconclusive } else { :all_sleep }
 }

@@ -245,6 +245,11 @@ spec fn Ledger.has_posted(self, reading: Reading, earlier: Ledger, phase: Phase)
   }
 }
 
+// Whether a thread exited between these two samples. It ran to do that, but what it used is gone.
+pub fn Ledger.lost_thread_between(self, first: Size, last: Size) -> Bool {
+  @accounts.any(account => account.last_sample_alive is some(sample) and first <= sample < last)
+}
+
 // What each account's thread did between the last two samples, which were `length` apart.
 pub fn Ledger.latest_looks(self, length: Duration) -> List<Look> {
   claim result.size == @accounts.size

@@ -22,7 +22,7 @@ pub fn summary(rounds: [Round], found: Analysis) -> Text {
     text += "Every thread that lasted sleeps while it waits.\n"
   }
 
-  if found.others_ran_in_watch {
+  if found.others_ran_while_idle {
     text += "Short-lived threads ran while there was nothing to read. They aren't classified.\n"
   }
 

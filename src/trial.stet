@@ -23,26 +23,29 @@ pub data Glance {
   after_bytes: Size,
   length: Duration,
   threads: Map<Label, Look>,
-  cpu_ns: Size,  // For all threads, whether or not they lasted.
+  cpu_ns: Size,       // For all threads, whether or not they lasted.
+  lost_thread: Bool,  // One exited, and took its last stretch with it.
 }
 
 // A thread that hadn't been started did nothing.
 pub fn Glance.at(self, label: Label) -> Look { @threads.get(label) else Look { length: @length } }
 
-pub fn Glance.is_quiet(self) -> Bool { @cpu_ns == 0 and @threads.all((_, look) => look.is_quiet()) }
+pub fn Glance.is_quiet(self) -> Bool {
+  @cpu_ns == 0 and not @lost_thread and @threads.all((_, look) => look.is_quiet())
+}
 
 // A thread that's only started by the first bytes doesn't wait for them at all.
 pub fn Glance.differs_from(self, watch: Glance, label: Label) -> Bool {
   (@after_bytes > 0 or @threads.has(label)) and @at(label).differs_from(watch.at(label))
 }
 
-// Whether any thread ran, besides these.
+// Whether any thread ran, besides these, which have to be ones that lasted.
 pub fn Glance.others_ran(self, labels: [Label]) -> Bool {
-  @cpu_ns > labels.sum(label => @at(label).used.cpu_ns)
+  @lost_thread or @cpu_ns > labels.sum(label => @at(label).used.cpu_ns)
 }
 
 // Where a trial stalled, and which of its lasting threads were there all through the watch.
-pub data Watched { after_bytes: Size, threads: List<Label> }
+pub data Watched { after_bytes: Size, threads: List<Label>, lost_thread: Bool = false }
 
 pub data Trial {
   opening_bytes: Size,
@@ -70,6 +73,7 @@ pub spec fn Trial.total_ns(self, label: Label) -> Int {
 
 pub fn Trial.watch(self) -> Glance {
   claim result.after_bytes == @watched?.after_bytes
+  claim result.lost_thread == @watched?.lost_thread
   claim result.length == @times.watch and result.cpu_ns == @watch_cpu_ns
   claim every label: Label {
     (look, run) = (result.at(label), @run_of(label))
@@ -85,7 +89,13 @@ pub fn Trial.watch(self) -> Glance {
     threads[label] = Look { length: @times.watch, used: spent.run.watch(), ended_runnable }
   }
 
-  Glance { after_bytes: watched.after_bytes, length: @times.watch, threads, cpu_ns: @watch_cpu_ns }
+  Glance {
+    after_bytes: watched.after_bytes,
+    length: @times.watch,
+    threads,
+    cpu_ns: @watch_cpu_ns,
+    lost_thread: watched.lost_thread,
+  }
 }
 
 // What the program used beyond these threads' samples. The kernel's total leaves out children that
@@ -112,10 +122,11 @@ const shortest_nap = 20us
 const longest_nap = 1ms
 
 // A Glance whose threads have no labels yet. Its looks are in the order of the ledger's accounts.
-type RawGlance { after_bytes: Size, length: Duration, looks: List<Look> }
+type RawGlance { after_bytes: Size, length: Duration, looks: List<Look>, lost_thread: Bool }
 
 fn RawGlance.labeled(self, positions: Map<Label, Size>) -> Glance {
   claim result.after_bytes == @after_bytes and result.length == @length
+  claim result.lost_thread == @lost_thread
   claim every label, position in positions { result.threads.get(label) == @looks.get(position) }
   claim every look in @looks { result.cpu_ns >= look.used.cpu_ns }
 
@@ -125,7 +136,7 @@ fn RawGlance.labeled(self, positions: Map<Label, Size>) -> Glance {
   }
 
   cpu_ns = @looks.sum(look => look.used.cpu_ns)
-  Glance { after_bytes: @after_bytes, length: @length, threads, cpu_ns }
+  Glance { after_bytes: @after_bytes, length: @length, threads, cpu_ns, lost_thread: @lost_thread }
 }
 
 type WatchStart { after_bytes: Size, sample: Size }
@@ -313,8 +324,10 @@ fn Recorder.rest(edit self, length: Duration, phase: Phase) -> Duration {
 }
 
 fn Recorder.glance(edit self, planned: Duration, phase: Phase, after_bytes: Size) -> RawGlance {
+  first = @ledger.samples
   length = @rest(planned, phase)
-  RawGlance { after_bytes, length, looks: @ledger.latest_looks(length) }
+  lost_thread = @ledger.lost_thread_between(first, @ledger.samples)
+  RawGlance { after_bytes, length, looks: @ledger.latest_looks(length), lost_thread }
 }
 
 fn Recorder.sample(edit self, phase: Phase) {
@@ -360,6 +373,16 @@ fn Recorder.to_trial(self, plan: Plan, last_arrival_sample: Size, outcome: Outco
   claim every account in @ledger.accounts {
     result.watch_cpu_ns
       >= account.spent.run.early_watch.cpu_ns + account.spent.run.late_watch.cpu_ns
+  }
+
+  // So is a thread that was there when the watch began, and gone when it ended.
+  claim if @watch_start is some(began) {
+    every account in @ledger.accounts {
+      if account.lived_through(began.sample, began.sample)
+          and not account.lived_through(began.sample, began.sample + 2) {
+        result.watched?.lost_thread == true
+      }
+    }
   }
 
   // Each glance shows a thread under the label that its account has.
@@ -457,6 +480,10 @@ fn Recorder.threads_lasting_until(self, last: Size) -> Map<Label, Size> {
 fn Recorder.watched(self, positions: Map<Label, Size>) -> Watched? {
   proved require every _, position in positions { position < @ledger.accounts.size }
   claim (result is none) == (@watch_start is none)
+  claim if @watch_start is some(began) {
+    result?.lost_thread == @ledger.lost_thread_between(began.sample, began.sample + 2)
+  }
+
   claim if result is some(watched) and @watch_start is some(began) {
     watched.after_bytes == began.after_bytes and every label: Label {
       watched.threads.has(label)
@@ -470,7 +497,7 @@ fn Recorder.watched(self, positions: Map<Label, Size>) -> Watched? {
     if @ledger.accounts[position].lived_through(sample, sample) { some(label) } else { none }
   })
 
-  Watched { after_bytes, threads }
+  Watched { after_bytes, threads, lost_thread: @ledger.lost_thread_between(sample, sample + 2) }
 }
 
 fn wait_until_drained(patience: Duration) {

@@ -20,11 +20,7 @@ pub data Judgment {
 pub fn judge_round(round: Round, label: Label, common: [Label]) -> Judgment {
   // A thread isn't said to sleep if it ran, woke or wanted to run while it waited for its first
   // byte, or at any other glance.
-  claim if result.habit == :sleeps {
-    every glance in round.survey.glances {
-      glance.at(label).used == Usage {} and not glance.at(label).ended_runnable
-    }
-  }
+  claim if result.habit == :sleeps { was_quiet_in_survey(round, label) }
 
   // A thread that was seen to spin endlessly anywhere isn't said to do anything milder.
   claim if result.habit is some(habit) and habit is not :spins_endlessly {
@@ -152,6 +148,12 @@ spec fn some_stall_costs_more(round: Round, label: Label) -> Bool {
 spec fn is_plainly_repeated(round: Round, label: Label, found: Evidence) -> Bool {
   not startup.was_busy_after_settle(round, label)
     and found.drip.waste_ns() > 2 * found.stall.waste_ns()
+}
+
+pub spec fn was_quiet_in_survey(round: Round, label: Label) -> Bool {
+  every glance in round.survey.glances {
+    glance.at(label).used == Usage {} and not glance.at(label).ended_runnable
+  }
 }
 
 pub spec fn was_always_still(round: Round, label: Label) -> Bool {
