@@ -331,3 +331,7 @@ test "a program isn't cleared if a thread is awake in a watch or a glance, whene
   passing = Companion { name: "helper/lamp", habit, from, lifetime: 10ms * hundredths }
   expect analyze(study_of(Traits { companions: [passing] })).conclusion() != :all_sleep
 }
+
+test "a brief spin isn't overlooked because each wait has a new thread" {
+  expect analyze(study_of(Traits { waiter_spin: 15ms })).conclusion() == :inconclusive
+}

@@ -45,6 +45,8 @@ pub data Traits {
   ignores_end: Bool = false,
   loader: Loader? = none,
   companions: List<Companion> = [],
+  // Each read starts a thread, which spins until the next or this long.
+  waiter_spin: Duration? = none,
   is_wrapped: Bool = false,  // A script runs it, and sleeps until it exits.
 }
 
@@ -201,7 +203,21 @@ fn State.read_companions(self, traits: Traits) -> List<Reading> {
     })
   }
 
-  readings
+  readings + @read_waiters(traits)
+}
+
+fn State.read_waiters(self, traits: Traits) -> List<Reading> {
+  longest = traits.waiter_spin else return []
+  List.filled_by(@progress.size, index => {
+    next_read = @progress.get(index + 1)?.time
+    age = min((next_read else @now) - @progress[index].time, longest)
+    Reading {
+      id: 1000 + index,
+      name: "helper/waiter",
+      usage: Usage { cpu_ns: age.micros() * 1000 },
+      state: if next_read is none and age < longest { :runnable } else { :exited },
+    }
+  })
 }
 
 fn FakeHelper.state(edit self) -> State {

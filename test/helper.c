@@ -47,12 +47,13 @@ static void spin(void) {
   while (take() != 0) {}
 }
 
-static void spin_briefly(void) {
-  do {
-    double end = seconds(CLOCK_THREAD_CPUTIME_ID) + 0.015;
-    while (!is_ready(0) && seconds(CLOCK_THREAD_CPUTIME_ID) < end) {}
-  } while (take() > 0);
+static void *spin_once(void *unused) {
+  double end = seconds(CLOCK_THREAD_CPUTIME_ID) + 0.015;
+  while (!is_ready(0) && seconds(CLOCK_THREAD_CPUTIME_ID) < end) {}
+  return NULL;
 }
+
+static void spin_briefly(void) { do spin_once(NULL); while (take() > 0); }
 
 static void *tick(void *unused) { for (;;) usleep(20000); }
 static void *yield(void *unused) { for (;;) sched_yield(); }
@@ -69,6 +70,8 @@ static void mixed(void) {
   start("usb", yield);
   block();
 }
+
+static void delegate(void) { do pthread_join(start("waiter", spin_once), NULL); while (take() > 0); }
 
 // A thread spins until the first byte comes, and then exits.
 static void *await_lamp(void *unused) { while (!is_ready(0)) {} return NULL; }
@@ -111,7 +114,7 @@ int main(int count, char **arguments) {
   static const struct { const char *name; void (*run)(void); } habits[] = {
     {"block", block}, {"decode", decode}, {"bulk", bulk}, {"nap", nap}, {"spin", spin},
     {"spin-briefly", spin_briefly}, {"mixed", mixed}, {"read-ahead", read_ahead}, {"lamp", lamp},
-    {"warm-up", warm_up},
+    {"warm-up", warm_up}, {"delegate", delegate},
   };
   for (size_t i = 0; count == 2 && i < sizeof habits / sizeof *habits; i++) {
     if (strcmp(arguments[1], habits[i].name) == 0) {

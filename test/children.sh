@@ -1,0 +1,12 @@
+#!/bin/sh
+# Real programs whose threads and processes come and go.
+set -eu
+. "$(dirname "$0")/common.sh"
+
+cc -O2 -pthread -o helper "$(dirname "$0")/helper.c"
+head -c 5000 /dev/urandom > recording
+bdn() { "$PROGRAM" -i recording --arrivals 16 --rounds 2 --settle 200ms --watch 200ms "$@"; }
+
+# Each wait has a new thread, which spins briefly.
+expect_exit 3 bdn ./helper delegate
+expect_match out '^Short-lived threads ran'
