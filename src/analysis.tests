@@ -335,3 +335,18 @@ test "a program isn't cleared if a thread is awake in a watch or a glance, whene
 test "a brief spin isn't overlooked because each wait has a new thread" {
   expect analyze(study_of(Traits { waiter_spin: 15ms })).conclusion() == :inconclusive
 }
+
+test "moving a brief spin to short-lived threads doesn't get a program cleared" (
+  spin_ms: SpinTime,
+  startup_ms: u8,
+  is_wrapped: Bool,
+) {
+  (spin, quiet) = (1ms * spin_ms, Traits { startup: 1ms * min(startup_ms, spin_ms), is_wrapped })
+  expect analyze(study_of(Traits { ..quiet, habit: :spin(spin) })).conclusion() == :wasteful
+  expect analyze(study_of(Traits { ..quiet, waiter_spin: spin })).conclusion() == :inconclusive
+}
+
+test "a short-lived thread's work doesn't keep a program from being cleared" (work_ms: u8) {
+  passing = Companion { name: "lsusb", habit: :spin(forever), lifetime: 1ms * work_ms }
+  expect analyze(study_of(Traits { companions: [passing] })).conclusion() == :all_sleep
+}
