@@ -12,8 +12,8 @@
 - Is undecided right for a long spin in one short stage, when it costs as much in every trial as one
   piece of startup would? The two can't be told apart, so rule 9 wins, and the exit code is 3.
 - Should a thread that only lives for one stage get a verdict? It has no costs to compare, so it gets no
-  row. If it runs during a watch, the report says so, and the exit code is 3 unless another thread is
-  wasteful.
+  row. If it runs during a watch or seems to spin, the report says so, and the exit code is 3 unless another
+  thread is wasteful.
 
 ## Rules that always hold
 
@@ -41,7 +41,8 @@
   namesakes appeared. Namesakes are shown as `name #2`.
 - A thread gets a row only if it was alive just before the last arrival in every trial, and all through
   one stall's watch in every round. The rest are summed in one line. If they ran during a watch or a
-  glance, the exit code isn't 0. Exiting counts as running, even for a timer that slept until then.
+  glance, the exit code isn't 0. Exiting counts as running, even for a timer that slept until then. Nor is
+  it 0 if, in every round, the gaps cost them together as much as a brief spin would.
 - A wait that fits no habit ranks between polling and a brief spin. So a thread with one is undecided,
   unless it polls or spins endlessly elsewhere.
 - If a thread's worst habit is seen in several places but not in all, the earliest stall is named.

@@ -80,6 +80,8 @@ itself, and the table shows the medians.
   watch in the middle did. Otherwise the middle's rate is shown.
 - A thread that exits between two samples takes its last stretch with it. So an exit in a watch or a
   glance keeps the program from being cleared, however little the thread did.
+- A brief spin by short-lived threads is found from the kernel's total, which leaves out any process that
+  nobody waits for.
 - A brief spin is averaged over the recording, so one in a single stage looks shorter, or is missed.
   One before the first byte is counted as startup.
 - Where a thread is undecided because it's busy for a long time, a stage in which it never stops may be
@@ -117,7 +119,8 @@ Reading /proc, how long the pauses are and where they come are only tested.
 one finding if it lasted in every trial and was watched in every round, and otherwise none. A program
 is only cleared if no thread that was sampled, with a row or without, ran or exited in any stall's watch or
 was recorded doing so by the survey. It's only tested that lasting is measured just before the last arrival,
-that a label means the same thread in each trial, and that each finding is printed.
+that a label means the same thread in each trial, that each finding is printed, and that a brief spin by
+short-lived threads is noticed.
 
 **Work isn't waiting.** The time that's counted as waiting is no more than was charged as idle. It leaves
 at least what the input cost with no pauses, and all that other threads used less of. A thread is only said

@@ -1,4 +1,5 @@
 // Turns the rounds' measurements into a finding for each thread.
+import ./evidence
 import ./fit { Costs }
 import ./plain
 import ./study { Pace, Round }
@@ -74,14 +75,15 @@ pub fn analyze(rounds: [Round]) -> Analysis {
     findings.count(finding => finding.label == label) == common.count_of(label)
   }
 
+  // The kernel's total includes startup, and all its noise, so one round isn't enough.
+  others_seem_to_spin = rounds.all(round => evidence.others_seem_to_spin(round, common))
   Analysis {
     findings,
     others_ns: fit.median(
       rounds.flat_map(round => Pace.all.map(pace => F64(round.at(pace).cpu_ns_outside(common))))
     ),
-    others_ran_while_idle: rounds.any(
-      round => others_ran(round, common) or others_ran_in_survey(round, common)
-    ),
+    others_ran_while_idle: others_seem_to_spin
+      or rounds.any(round => others_ran(round, common) or others_ran_in_survey(round, common)),
   }
 }
 

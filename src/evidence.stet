@@ -151,18 +151,20 @@ fn compare(gapless: Trial, paused: Trial, label: Label, common: [Label]) -> Comp
     }
   }
 
-  saved_by_common = common.sum(other => {
-    max(gapless.spent_by(other).run.total().cpu_ns - paused.spent_by(other).run.total().cpu_ns, 0)
-  })
-
   saved_by_rest = max(gapless.cpu_ns_outside(common) - paused.cpu_ns_outside(common), 0)
   Comparison {
     gapless: gapless.spent_by(label).run,
     paused: paused.spent_by(label).run,
     arrivals: paused.arrivals,
     times: paused.times,
-    handed_over_ns: saved_by_common + saved_by_rest,
+    handed_over_ns: saved_by(common, gapless, paused) + saved_by_rest,
   }
+}
+
+fn saved_by(labels: [Label], gapless: Trial, paused: Trial) -> Int {
+  labels.sum(label => {
+    max(gapless.spent_by(label).run.total().cpu_ns - paused.spent_by(label).run.total().cpu_ns, 0)
+  })
 }
 
 // All that threads used less of with pauses. One that used more doesn't cancel another's saving.
@@ -205,6 +207,24 @@ pub fn Evidence.grows_with_gaps(self) -> Bool { @transient_ns(@drip) > 2 * @tran
 // Waking with cold caches can cost a few hundred microseconds, and isn't a spin.
 const shortest_spin_ns = 500_000
 
+// Whether what some more gaps added to the cost is too much to be noise.
+fn is_spin(extra_ns: Int, extra_gaps: Int, work_ns: Size) -> Bool {
+  extra_ns >= shortest_spin_ns * extra_gaps and extra_ns * 3 >= work_ns
+}
+
+// Whether the gaps cost the threads that have no row, taken together, as much as a spin would.
+pub fn others_seem_to_spin(round: Round, common: [Label]) -> Bool {
+  extra = others_extra_ns(round.stream, round.drip, common)
+    - others_extra_ns(round.burst, round.slow, common)
+  is_spin(extra, round.drip.arrivals - round.slow.arrivals, round.stream.cpu_ns_outside(common))
+}
+
+// Samples miss much of a short life, so this goes by the kernel's total.
+fn others_extra_ns(gapless: Trial, paused: Trial, common: [Label]) -> Size {
+  extra = paused.cpu_ns_outside(common) - gapless.cpu_ns_outside(common)
+  max(extra - saved_by(common, gapless, paused), 0)
+}
+
 // How long the thread spins when it runs out of input, or 0 if no spin stands out from the noise.
 pub fn Evidence.spin_ns(self) -> Size {
   claim if result > 0 { @drip.waste_ns() > 0 }
@@ -213,7 +233,7 @@ pub fn Evidence.spin_ns(self) -> Size {
   // whereas a spin adds to every gap, so the difference between them is the spin.
   extra_gaps = @drip.arrivals - @slow.arrivals
   extra = @transient_ns(@drip) - @transient_ns(@slow)
-  if extra < shortest_spin_ns * extra_gaps or extra * 3 < @drip.gapless.total().cpu_ns { return 0 }
+  if not is_spin(extra, extra_gaps, @drip.gapless.total().cpu_ns) { return 0 }
 
   // If the thread stayed busy for most of each gap, then only the stall saw a whole spin.
   was_cut_short = look.fills(@drip.paused.gap.cpu_ns, @drip.times.gaps, percent: 80)
