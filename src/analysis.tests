@@ -350,3 +350,8 @@ test "a short-lived thread's work doesn't keep a program from being cleared" (wo
   passing = Companion { name: "lsusb", habit: :spin(forever), lifetime: 1ms * work_ms }
   expect analyze(study_of(Traits { companions: [passing] })).conclusion() == :all_sleep
 }
+
+test "a program that's run after the input ends isn't blamed for the waiting" {
+  traits = Traits { habit: :poll(50ms, 20us), per_read: 5ms, final_name: "convert" }
+  expect analyze(study_of(traits)).findings.map(finding => finding.label.name) == ["helper"]
+}

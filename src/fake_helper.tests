@@ -43,6 +43,7 @@ pub data Traits {
   pipe_size: Size = 4096,
   quits_after: Size? = none,  // This many bytes.
   ignores_end: Bool = false,
+  final_name: Text = "helper",  // What it's called once its input has ended.
   loader: Loader? = none,
   companions: List<Companion> = [],
   // Each read starts a thread, which spins until the next or this long.
@@ -259,7 +260,7 @@ pub FakeHelper is Subject {
     var readings: List<Reading> = [
       Reading {
         id: 100 + @received.size,
-        name: "helper",
+        name: if state.has_input_ended { @traits.final_name } else { "helper" },
         usage,
         state: if state.is_running(habit) { :runnable } else { :blocked },
       },

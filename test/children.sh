@@ -10,3 +10,8 @@ bdn() { "$PROGRAM" -i recording --arrivals 16 --rounds 2 --settle 200ms --watch 
 # Each wait has a new thread, which spins briefly.
 expect_exit 3 bdn ./helper delegate
 expect_match out '^Short-lived threads ran'
+
+# The shell polls, and then replaces itself with another program.
+expect_exit 1 bdn bash -c '
+  while read -t 0.02 -N 100; (($? == 0 || $? > 128)); do :; done; exec sleep 0.05'
+expect_match out '^bash +polls '
