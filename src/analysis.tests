@@ -355,3 +355,9 @@ test "a program that's run after the input ends isn't blamed for the waiting" {
   traits = Traits { habit: :poll(50ms, 20us), per_read: 5ms, final_name: "convert" }
   expect analyze(study_of(traits)).findings.map(finding => finding.label.name) == ["helper"]
 }
+
+test "what a thread is called after its input ends changes no finding" (workload: Workload) {
+  traits = workload.with_habit(acted_out(each(:sleeps, :spins_endlessly)))
+  renamed = Traits { ..traits, final_name: "convert" }
+  expect analyze(study_of(renamed)).findings == analyze(study_of(traits)).findings
+}
