@@ -38,7 +38,8 @@
 - The next bytes are only sent once the pipe is empty. So a program that won't read until a whole
   record is queued runs into `--patience`.
 - Threads are matched between trials by their process's name, their own name, and the order in which
-  namesakes appeared. Namesakes are shown as `name #2`.
+  namesakes appeared. Namesakes are shown as `name #2`. The names are those that they had when the input
+  ended.
 - A thread gets a row only if it was alive just before the last arrival in every trial, and all through
   one stall's watch in every round. The rest are summed in one line. If they ran during a watch or a
   glance, the exit code isn't 0. Exiting counts as running, even for a timer that slept until then. Nor is

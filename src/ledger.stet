@@ -87,6 +87,7 @@ pub type Account {
   pub readonly spent: Spent,
   first_sample: Size,
   last_sample_alive: Size?,
+  is_name_final: Bool = false,
 
   // As of its last reading.
   lately_used: Usage = Usage {},
@@ -118,7 +119,9 @@ fn Account.charge(edit self, phase: Phase, reading: Reading, sample: Size) -> Bo
   @spent.add(phase, used)
   @lately_used = used
   @is_runnable = reading.state is :runnable
-  @name = reading.name  // It changes when the thread names itself, or runs another program.
+
+  // It changes when the thread names itself, or runs another program.
+  if not @is_name_final { @name = reading.name }
   if reading.state is not :exited { @last_sample_alive = sample }
   if @is_runnable and phase is :early_watch | :late_watch { @spent.run.runnable_halves += 1 }
 
@@ -141,7 +144,8 @@ spec fn Account.is_up_to(
     and @spent.run.runnable_halves
       == earlier.spent.run.runnable_halves + if is_runnable and is_watched { 1 } else { 0 }
     and @is_runnable == is_runnable
-    and @name == reading.name
+    and @name == (if earlier.is_name_final { earlier.name } else { reading.name })
+    and @is_name_final == earlier.is_name_final
     and @id == earlier.id
     and @first_sample == earlier.first_sample
     and if reading.state is :exited {
@@ -170,6 +174,11 @@ pub type Ledger {
 
 pub fn Ledger.new() -> Ledger { Ledger { accounts: [], positions: Map(), samples: 0 } }
 
+// Each thread that has been seen keeps the name that it has now.
+pub fn Ledger.make_names_final(edit self) {
+  for edit account in @accounts { account.is_name_final = true }
+}
+
 // Records a sample that was taken at the end of a stretch of `phase`.
 pub fn Ledger.record(edit self, phase: Phase, readings: [Reading]) {
   claim @samples == old @samples + 1 and @accounts.size >= (old @accounts).size
@@ -193,7 +202,7 @@ pub fn Ledger.record(edit self, phase: Phase, readings: [Reading]) {
   claim if has_distinct_ids(readings) {
     every reading in readings {
       reading.state is :exited or any account in @accounts {
-        account.name == reading.name and account.lived_through(@samples, @samples)
+        account.id == reading.id and account.lived_through(@samples, @samples)
       }
     }
   }

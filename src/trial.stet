@@ -232,6 +232,9 @@ pub fn run(recording: [u8], plan: Plan, patience: Duration) -> Trial {
     }
   }
 
+  // A script may replace itself with its last command, which never waited for input.
+  recorder.sample(:working)
+  recorder.ledger.make_names_final()
   Subject.end_input()
   recorder.sample_until_exit(patience)
   recorder.times.run = Clock.monotonic() - recorder.run_started
