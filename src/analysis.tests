@@ -361,3 +361,8 @@ test "what a thread is called after its input ends changes no finding" (workload
   renamed = Traits { ..traits, final_name: "convert" }
   expect analyze(study_of(renamed)).findings == analyze(study_of(traits)).findings
 }
+
+test "a decoder that the program doesn't wait for isn't said to spin" {
+  traits = Traits { per_byte: each(100us, 4ms), reads_ahead: true, is_left_behind: true }
+  expect finding_of("helper", traits).habit() == :sleeps
+}

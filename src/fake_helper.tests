@@ -43,7 +43,8 @@ pub data Traits {
   pipe_size: Size = 4096,
   quits_after: Size? = none,  // This many bytes.
   ignores_end: Bool = false,
-  final_name: Text = "helper",  // What it's called once its input has ended.
+  is_left_behind: Bool = false,  // The program is a script, which exits as soon as the input ends.
+  final_name: Text = "helper",   // What it's called once its input has ended.
   loader: Loader? = none,
   companions: List<Companion> = [],
   // Each read starts a thread, which spins until the next or this long.
@@ -249,7 +250,10 @@ pub FakeHelper is Subject {
     if edit @copy_state is some(state) { state.has_input_ended = true }
   }
 
-  fn has_exited(edit self) -> Bool { @state().has_exited }
+  fn has_exited(edit self) -> Bool {
+    state = @state()
+    state.has_exited or (@traits.is_left_behind and state.has_input_ended)
+  }
 
   fn read_threads(edit self) -> Subject.read_threads {
     state = @state()

@@ -15,3 +15,7 @@ expect_match out '^Short-lived threads ran'
 expect_exit 1 bdn bash -c '
   while read -t 0.02 -N 100; (($? == 0 || $? > 128)); do :; done; exec sleep 0.05'
 expect_match out '^bash +polls '
+
+# tee exits as soon as the input ends, while the helper still has most of it to work through.
+expect_exit 0 bdn bash -c 'exec tee >(exec ./helper grind)'
+expect_match out '^helper +sleeps '

@@ -33,6 +33,8 @@ static void decode(void) {
   for (ssize_t count; (count = take()) > 0;) work(0.004 + count * 20e-6);
 }
 
+static void grind(void) { for (ssize_t count; (count = take()) > 0;) work(count * 50e-6); }
+
 static void bulk(void) {
   for (ssize_t count; (count = take()) > 0;) work(count * 5e-9);
 }
@@ -114,7 +116,7 @@ int main(int count, char **arguments) {
   static const struct { const char *name; void (*run)(void); } habits[] = {
     {"block", block}, {"decode", decode}, {"bulk", bulk}, {"nap", nap}, {"spin", spin},
     {"spin-briefly", spin_briefly}, {"mixed", mixed}, {"read-ahead", read_ahead}, {"lamp", lamp},
-    {"warm-up", warm_up}, {"delegate", delegate},
+    {"warm-up", warm_up}, {"delegate", delegate}, {"grind", grind},
   };
   for (size_t i = 0; count == 2 && i < sizeof habits / sizeof *habits; i++) {
     if (strcmp(arguments[1], habits[i].name) == 0) {
