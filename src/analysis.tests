@@ -366,3 +366,16 @@ test "a decoder that the program doesn't wait for isn't said to spin" {
   traits = Traits { per_byte: each(100us, 4ms), reads_ahead: true, is_left_behind: true }
   expect finding_of("helper", traits).habit() == :sleeps
 }
+
+test "a helper's verdict doesn't depend on whether the program waits for it" (workload: Workload) {
+  way: Way = each(:sleeps, :polls, :spins_endlessly)
+  traits = Traits {
+    ..workload.with_habit(acted_out(way)),
+    startup: 1ms * workload.startup_ms,  // So that it ends within --settle.
+    per_read: 100us * workload.per_read_ms,
+    ignores_end: each(false, true),
+    is_left_behind: true,
+  }
+
+  expect finding_of("helper", traits).habit()?.name == way.name
+}
