@@ -57,5 +57,7 @@
 - Startup may rest and then resume after `--settle`. So what seems a spin is undecided if no trial cost
   much more than one that saw the thread finish, unless the drip wasted over twice what the stall did.
 - A thread that both polls and spins briefly is said to poll, and its explanation mentions the spin.
-- When the program exits, any processes that it leaves behind are killed.
+- When the program exits, the processes that it leaves behind are killed as soon as none of those that lasted
+  is running. One that's still running after `--patience` stops the study. One that ran all through `--settle`
+  isn't waited for.
 - Progress is shown on standard error, if that's a terminal.

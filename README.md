@@ -70,7 +70,9 @@ itself, and the table shows the medians.
 - Whatever a thread does while input is queued, or after it ends, is counted as work. So a thread that
   only ever spins still shows some cost per byte.
 - Work that's only done when input pauses looks like a spin. So does work that the program batches
-  when it's behind, or abandons when it exits.
+  when it's behind, or that its threads abandon when it exits.
+- A process that the program leaves behind may finish its work, but is killed if it rests first, or if it was
+  busy all through `--settle`. What it had left to do then looks like a spin, so have a script `wait` for it.
 - The survey glances at every fifth of the recording. An endless spin in a shorter stage can fall
   between two glances, and is then reported as a brief spin, or as sleeping if the gaps miss it too.
 - Polling in one stage of the recording is only sure to be found if the thread wakes within a glance.

@@ -250,9 +250,9 @@ pub FakeHelper is Subject {
     if edit @copy_state is some(state) { state.has_input_ended = true }
   }
 
-  fn has_exited(edit self) -> Bool {
+  fn has_exited(edit self) -> Subject.has_exited {
     state = @state()
-    state.has_exited or (@traits.is_left_behind and state.has_input_ended)
+    :ok(state.has_exited or (@traits.is_left_behind and state.has_input_ended))
   }
 
   fn read_threads(edit self) -> Subject.read_threads {

@@ -91,7 +91,7 @@ pub type Account {
 
   // As of its last reading.
   lately_used: Usage = Usage {},
-  is_runnable: Bool = false,
+  pub readonly is_runnable: Bool = false,
 }
 
 fn Account.blank(id: Int, sample: Size) -> Account {

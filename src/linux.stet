@@ -31,12 +31,13 @@ fn LinuxSubject.launch(self) -> Running {
     :failed(cause) => fail error.other("can't make a pipe: {cause}")
   }
 
-  // As a tree, the program and all that it starts are killed however this tool ends.
+  // As a tree, the program and all that it starts are killed however this tool ends. What the
+  // program leaves behind may still have input to work through, so that's left to `finish`.
   options = exec.Start {
     input: :conn(reader.id()),
     output: :discard,
     error: if @shows_errors { :inherit } else { :discard },
-    group: :tree(0s),
+    group: :tree(forever),
   }
 
   child = match exec.start(@command, options) {
@@ -51,7 +52,14 @@ fn LinuxSubject.launch(self) -> Running {
 
 fn LinuxSubject.current(self) -> read Running { @running else panic("a trial begins with start") }
 
+// The tree only ends once all that the program left behind has too.
+fn Running.has_exited(self) -> Bool {
+  if Exec.has_ended(@child) { return true }
+  @ancestor is not none and procfs.has_exited(Exec.pid(@child))
+}
+
 fn Running.outcome(self) -> Outcome {
+  _ = Exec.signal(@child, :kill, group: true)  // There may be nothing left to kill.
   match Exec.wait_without_reaping(@child) {
     :exited => {}
     :closed => panic("a trial finishes once")
@@ -81,7 +89,10 @@ pub LinuxSubject is Subject {
 
   fn is_drained(self) -> Bool { Net.peek(@current().reader) is :quiet }
   fn end_input(self) { Net.close(@current().writer) }
-  fn has_exited(self) -> Bool { Exec.has_ended(@current().child) }
+
+  fn has_exited(self) -> Subject.has_exited {
+    :ok(@current().has_exited() catch e { return :failed("{e}") })
+  }
 
   fn read_threads(self) -> Subject.read_threads {
     ancestor = @current().ancestor else return :ok([])

@@ -78,6 +78,7 @@ fn explain(problem: TrialError) -> Text {
     :stopped_reading(patience) =>
       "the program left its input unread for {patience}; if it's just slow, raise --patience"
     :did_not_exit(patience) => "the program was still running {patience} after its input ended, and has to exit to show that its work is done; if it's just slow, raise --patience"
+    :left_work_running(patience) => "the program left a process behind that was still busy {patience} after the input ended, and has to stop to show that its work is done; if it's just slow, raise --patience"
   }
 }
 

@@ -22,6 +22,12 @@ pub fn parent_of(process: Int) -> Int? {
   number_field(status, "PPid") else fail unreadable(process)
 }
 
+// Its main thread may exit long before the others.
+pub fn has_exited(process: Int) -> Bool {
+  main_thread = read_thread(process, process) else return true
+  main_thread.state is :exited and threads_of(process).size <= 1
+}
+
 // Reads the threads of all the descendants of `root`, but not its own. Parents come before their
 // children, and a process's threads are in the order of their IDs.
 pub fn read_descendants(root: Int) -> List<Reading> {

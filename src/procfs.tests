@@ -50,3 +50,11 @@ test "files in an unknown format aren't taken for an idle thread" {
   expect parse_thread(9, status_of("a"), "-1 2 3") is none
   expect parse_thread(9, "Name:\ta\nState:\tS\n", "1 2 3") is none
 }
+
+test "a process has exited once all its threads have" {
+  for process in [998, 1001] {
+    Fs.files["/proc/{process}/task/{process}/status"] = status_of("a", "Z (zombie)").into_bytes()
+  }
+
+  expect [7, 998, 1001, 50].map(process => has_exited(process)) == [false, false, true, true]
+}

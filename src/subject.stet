@@ -26,9 +26,11 @@ pub port Subject {
   // Whether the program has read all that was written.
   is_drained() -> Bool
   end_input()
-  has_exited() -> Bool
+
+  // Any processes that it has left behind carry on until `finish`.
+  has_exited() within forever -> ok(Bool) | failed(Text)
   read_threads() within forever -> ok(List<Reading>) | failed(Text)
 
-  // Waits for the program to exit.
+  // Once the program has exited, kills whatever it left behind.
   finish() within forever -> ok(Outcome) | failed(Text)
 }

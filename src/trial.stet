@@ -114,6 +114,7 @@ pub type TrialError =
   | left_early(Ending)
   | stopped_reading(patience: Duration)
   | did_not_exit(patience: Duration)
+  | left_work_running(patience: Duration)
   | refused(reason: Text)  // By the operating system.
 
 // The pipe is checked this often at first, so that a gapless trial leaves a program that spins
@@ -236,7 +237,7 @@ pub fn run(recording: [u8], plan: Plan, patience: Duration) -> Trial {
   recorder.sample(:working)
   recorder.ledger.make_names_final()
   Subject.end_input()
-  recorder.sample_until_exit(patience)
+  recorder.sample_until_done(last_arrival_sample, patience)
   recorder.times.run = Clock.monotonic() - recorder.run_started
   recorder.to_trial(plan, last_arrival_sample, finish())
 }
@@ -346,14 +347,39 @@ fn Recorder.sample(edit self, phase: Phase) {
 }
 
 // A thread's counters vanish with it, so they're read often while it works off any backlog.
-fn Recorder.sample_until_exit(edit self, patience: Duration) {
+fn Recorder.sample_until_done(edit self, last_arrival_sample: Size, patience: Duration) {
   deadline = Clock.monotonic() + patience
   loop {
+    // This is asked first, since the program's last act may be to pass input on.
+    has_exited = program_has_exited()
     @sample(:working)
-    if Subject.has_exited() { return }
-    if Clock.monotonic() > deadline { fail TrialError.did_not_exit(patience) }
+    if has_exited and not @may_have_backlog(last_arrival_sample) { return }
+    if Clock.monotonic() > deadline {
+      fail if has_exited {
+        TrialError.left_work_running(patience)
+      } else {
+        TrialError.did_not_exit(patience)
+      }
+    }
+
     sleep(longest_nap)
   }
+}
+
+// Whether a thread that lasted is still running. If it were killed now, the work that it had left
+// would seem to be the cost of pauses. But one that didn't rest while startup settled may never
+// stop.
+fn Recorder.may_have_backlog(self, last_arrival_sample: Size) -> Bool {
+  settling = (@settle else panic("every plan settles")).looks
+  for position, account in @ledger.accounts {
+    if account.is_runnable
+        and account.lived_through(last_arrival_sample, @ledger.samples)
+        and not (settling.get(position) is some(look) and look.was_busy(percent: 90)) {
+      return true
+    }
+  }
+
+  false
 }
 
 fn Recorder.to_trial(self, plan: Plan, last_arrival_sample: Size, outcome: Outcome) -> Trial {
@@ -507,7 +533,7 @@ fn wait_until_drained(patience: Duration) {
   began = Clock.monotonic()
   loop {
     // This is asked first, since a program may take its last byte and exit between the two.
-    has_exited = Subject.has_exited()
+    has_exited = program_has_exited()
     if Subject.is_drained() { return }
     if has_exited { fail TrialError.left_early(finish().ending) }
 
@@ -524,6 +550,14 @@ fn sleep(length: Duration) {
 fn start() {
   match Subject.start() {
     :started => {}
+    :failed(reason) => fail TrialError.refused(reason)
+    :timed_out | :canceled | :malformed => fail NoAnswer {}
+  }
+}
+
+fn program_has_exited() -> Bool {
+  match Subject.has_exited() {
+    :ok(answer) => answer
     :failed(reason) => fail TrialError.refused(reason)
     :timed_out | :canceled | :malformed => fail NoAnswer {}
   }

@@ -1,5 +1,5 @@
 import sim
-import ./fake_helper { Companion, FakeHelper, Loader, Traits }
+import ./fake_helper { Companion, FakeHelper, Loader, Stage, Traits }
 import ./plan { Rhythm }
 
 fn recording_of(size: Size) -> List<u8> { List.filled_by(size, index => u8(index % 251)) }
@@ -51,6 +51,14 @@ test "a trial fails unless the program takes all its input and exits" {
   expect trial_of(Traits { ignores_end: true }, :gapless) fails :did_not_exit(5s)
 }
 
+test "a trial fails if a process that's left behind never finishes its work" {
+  stages: List<Stage> = [Stage { from: 40, to: 43, habit: :spin(forever) }]
+  expect trial_of(
+    Traits { is_left_behind: true, ignores_end: true, stages },
+    :gapless,
+  ) fails :left_work_running(5s)
+}
+
 test "a program may exit as soon as it has the last byte" {
   expect trial_of(Traits { quits_after: 42 }, :gapless).threads.size == 1
 }
@@ -86,9 +94,10 @@ test "a thread has lasted if it's alive just before the last arrival" {
 
 test "a trial fails if the program can't be started, sampled or waited for"
     with Subject = FakeHelper(Traits {}) {
-  match each(0..3) {
+  match each(0..4) {
     0 => Subject.start.answer_next(:failed("no"))
     1 => Subject.read_threads.answer_next(:failed("no"))
+    2 => Subject.has_exited.answer_next(:failed("no"))
     else => Subject.finish.answer_next(:failed("no"))
   }
 

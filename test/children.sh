@@ -19,3 +19,11 @@ expect_match out '^bash +polls '
 # tee exits as soon as the input ends, while the helper still has most of it to work through.
 expect_exit 0 bdn bash -c 'exec tee >(exec ./helper grind)'
 expect_match out '^helper +sleeps '
+
+# One that spins from launch isn't waited for.
+expect_exit 1 bdn sh -c 'while :; do :; done & exec cat'
+expect_match out '^sh +spins endlessly '
+
+# One that only starts to spin later can't be told from a backlog.
+expect_exit 2 bdn --patience 1s bash -c 'exec tee >(while read -r; do :; done; while :; do :; done)'
+expect_match err 'left a process behind that was still busy 1s after the input ended'
