@@ -1,4 +1,4 @@
-import ./fake_helper { Habit, Stage, Traits, study_of }
+import ./fake_helper { Companion, Habit, Stage, Traits, study_of }
 
 const helper = Label { name: "helper" }
 
@@ -80,4 +80,20 @@ test "a stage's spin isn't startup, even if the survey got less of a processor" 
   surveyed.used.cpu_ns /= 2
   found = Evidence.of(round, helper, [helper])
   expect costs(round, helper, found, is_throughout: false).startup_ns == 7e6
+}
+
+test "a poller's cost isn't lost because another thread happened to work faster" {
+  button = Companion { name: "helper/button", habit: :poll(20ms, 25us) }
+  var round = copy study_of(Traits { per_byte: 1ms, companions: [button] })[0]
+  work_more_in_burst(edit round, helper, 17ms)  // That's 1% of its work.
+
+  label = Label { name: button.name }
+  found = Evidence.of(round, label, [helper, label])
+  expect costs(round, label, found, is_throughout: true).per_second_ns == 1.25e6
+}
+
+fn work_more_in_burst(edit round: Round, label: Label, extra: Duration) {
+  edit spent = round.burst.threads.get(label) else panic("it lasted")
+  spent.run.working.cpu_ns += extra.micros() * 1000
+  round.burst.outcome.cpu_ns += extra.micros() * 1000
 }
