@@ -92,6 +92,21 @@ test "a poller's cost isn't lost because another thread happened to work faster"
   expect costs(round, label, found, is_throughout: true).per_second_ns == 1.25e6
 }
 
+test "noise in any thread's work leaves a light poller's idle cost alone" (
+  noise_ms: u8,
+  cost_us: u8,
+) {
+  habit: Habit = :poll(20ms, 1us * cost_us)
+  button = Companion { name: "helper/button", habit }
+  var round = copy study_of(Traits { habit, per_byte: 1ms, companions: [button] })[0]
+  labels: List<Label> = [helper, Label { name: button.name }]
+  work_more_in_burst(edit round, labels[each(0, 1)], 1ms * noise_ms)
+  for label in labels {
+    fitted = costs(round, label, Evidence.of(round, label, labels), is_throughout: true)
+    expect fitted.per_second_ns == 50e3 * F64(cost_us)
+  }
+}
+
 fn work_more_in_burst(edit round: Round, label: Label, extra: Duration) {
   edit spent = round.burst.threads.get(label) else panic("it lasted")
   spent.run.working.cpu_ns += extra.micros() * 1000

@@ -204,6 +204,12 @@ pub fn judge(found: Evidence) -> Habit? {
   // It isn't let off as sleeping if it ran, woke or wanted to run during the watch.
   claim (result is some(:sleeps | :spins_briefly)) == was_still(found.stall.paused)
 
+  // Whatever noise there is in the work, most of what it's blamed for is counted as its idle cost.
+  claim if result is some(:polls | :spins_endlessly) {
+    found.steady_ns() * 2
+      >= found.stall.paused.early_watch.cpu_ns + found.stall.paused.late_watch.cpu_ns
+  }
+
   // One wake-up isn't polling.
   claim if result is some(:polls) {
     found.stall.paused.early_watch.sleeps > 0 and found.stall.paused.late_watch.sleeps > 0
