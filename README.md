@@ -126,8 +126,9 @@ short-lived threads is noticed.
 
 **Work isn't waiting.** The time that's counted as waiting is no more than was charged as idle. It leaves
 at least what the input cost with no pauses, and all that other threads used less of. A thread is only said
-to spin if pauses made it cost more. That the two trials being compared differ only in their pauses is only
-tested.
+to spin if pauses made it cost more. The exception is the idle cost of a thread that polls with under 5% of a
+processor, which is all that it used in the watch. It's only tested that the two trials being compared differ
+only in their pauses, and that the gapless one finishes its work.
 
 **Waste isn't excused.**
 

@@ -190,7 +190,15 @@ pub fn Comparison.waste_ns(self) -> Size {
 }
 
 // The waste during the watch, when any brief spin is over. It goes on for as long as a wait does.
-pub fn Evidence.steady_ns(self) -> Size { min(@stall.paused.watch().cpu_ns, @stall.waste_ns()) }
+pub fn Evidence.steady_ns(self) -> Size {
+  run = @stall.paused
+  used_ns = run.watch().cpu_ns
+
+  // A light poller's time can be lost in the noise of the work, but is too little for a backlog.
+  kept_waking = run.early_watch.sleeps > 0 and run.late_watch.sleeps > 0
+  if kept_waking and not look.fills(used_ns, @stall.times.watch, percent: 5) { return used_ns }
+  min(used_ns, @stall.waste_ns())
+}
 
 // The waste that the steady rate doesn't explain.
 fn Evidence.transient_ns(self, comparison: Comparison) -> Size {

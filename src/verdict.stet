@@ -239,8 +239,7 @@ pub fn judge(found: Evidence) -> Habit? {
     return if may_be_backlog or found.stall.waste_ns() == 0 { none } else { :spins_endlessly }
   }
 
-  // A light poller's time can be lost in the noise of its work, but is too little for a backlog.
-  if may_be_backlog and look.fills(watch.cpu_ns, length, percent: 5) { return none }
+  if may_be_backlog { return none }
   if run.early_watch.sleeps > 0 and run.late_watch.sleeps > 0 { :polls } else { none }
 }
 
