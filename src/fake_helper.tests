@@ -297,9 +297,13 @@ pub const quick_settings = Settings {
 // 1,801 bytes leave 1,700 after the opening.
 pub const recording: List<u8> = List.filled_by(1801, index => u8(index % 251))
 
-pub fn study_of(traits: Traits, settings: Settings = quick_settings) -> List<Round> {
+pub fn study_of(
+  traits: Traits,
+  settings: Settings = quick_settings,
+  input: [u8] = recording,
+) -> List<Round> {
   sim.set_max_delay(0ms)  // The tests compare exact times.
   with Subject = FakeHelper(traits) {
-    study.run(recording, settings, _ => {})
+    study.run(input, settings, _ => {})
   }
 }

@@ -112,3 +112,13 @@ fn work_more_in_burst(edit round: Round, label: Label, extra: Duration) {
   spent.run.working.cpu_ns += extra.micros() * 1000
   round.burst.outcome.cpu_ns += extra.micros() * 1000
 }
+
+fn costs_through_linux_pipe(traits: Traits, bytes: Size) -> Costs {
+  round = study_of(Traits { ..traits, pipe_size: 65_536 }, input: List.filled(bytes, u8(0)))[0]
+  costs(round, helper, Evidence.of(round, helper, [helper]), is_throughout: true)
+}
+
+test "the cost per arrival is found when arrivals are larger than the pipe" {
+  fitted = costs_through_linux_pipe(Traits { per_read: 20ms }, 1_050_000)
+  expect is_near(fitted.per_arrival_ns, 20ms, within: 100us)
+}
