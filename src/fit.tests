@@ -122,3 +122,13 @@ test "the cost per arrival is found when arrivals are larger than the pipe" {
   fitted = costs_through_linux_pipe(Traits { per_read: 20ms }, 1_050_000)
   expect is_near(fitted.per_arrival_ns, 20ms, within: 100us)
 }
+
+type Kilobytes = Int where 1 <= it <= 3000
+
+test "the cost per arrival doesn't depend on the recording's size" (kilobytes: Kilobytes) {
+  traits = Traits { per_read: 20ms }
+  fitted = costs_through_linux_pipe(traits, kilobytes * 1000)
+
+  // An arrival may happen to end with a pipeful, which saves one of the stream's 14 extra reads.
+  expect is_near(fitted.per_arrival_ns, traits.per_read, within: traits.per_read / 14 + 100us)
+}
