@@ -69,6 +69,7 @@ itself, and the table shows the medians.
 - A poll slower than half of `--watch` is undecided, and one slower than all of it may be missed.
 - Whatever a thread does while input is queued, or after it ends, is counted as work. So a thread that
   only ever spins still shows some cost per byte.
+- The pipe holds 64 KiB, so the cost per byte includes one read for each 64 KiB of the recording.
 - Work that's only done when input pauses looks like a spin. So does work that the program batches
   when it's behind, or that its threads abandon when it exits.
 - A process that the program leaves behind may finish its work, but is killed if it rests first, or if it was

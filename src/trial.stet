@@ -122,6 +122,10 @@ pub type TrialError =
 const shortest_nap = 20us
 const longest_nap = 1ms
 
+// A large arrival takes several writes. Every trial starts a new one at each multiple of the pipe's
+// size, so that two trials differ in their writes only by how many arrivals they have.
+const pipe_bytes = 65_536
+
 // A Glance whose threads have no labels yet. Its looks are in the order of the ledger's accounts.
 type RawGlance { after_bytes: Size, length: Duration, looks: List<Look>, lost_thread: Bool }
 
@@ -227,7 +231,8 @@ pub fn run(recording: [u8], plan: Plan, patience: Duration) -> Trial {
     while sent < arrival.end {
       invariant sent == bytes_written() and sent <= arrival.end
 
-      written = Subject.write(recording[sent..arrival.end])
+      end = min(arrival.end, (sent / pipe_bytes + 1) * pipe_bytes)
+      written = Subject.write(recording[sent..end])
       sent += written
       wait_until_drained(patience)
     }
