@@ -2,9 +2,21 @@
 
 ## Open questions about the spec
 
+- Should a thread that batches its work when it's behind be undecided? Rule 2 isn't kept for it today. In
+  `cat | helper`, a helper that blocks, and takes 4 ms a read, is said to spin for 4 ms. With no gaps, its
+  input piles up and takes fewer reads. Processor time can't tell that from a real spin, so the cure would be
+  to leave every brief spin behind a queue undecided.
+- Is "sleeps" right for a thread that's done before the watch begins, but doesn't spin at once? One that polls
+  every millisecond for 0.4 s after each read is cleared today. So is one that blocks for 0.1 s and then spins
+  for 0.3 s, and that spin is shown as startup. Counting them would also count harmless work that's put off
+  until input pauses.
+- Should the survey take longer, to see more? Polling every 0.4 s in the last quarter is cleared today. An
+  endless spin in a tenth of the recording may be called brief, and one in a fiftieth may be cleared.
+- Should a spin that's small beside the work be reported? One of 10 ms after each 30 ms of work is cleared today,
+  since a processor that has rested can slow the work by as much.
 - Should a helper that never exits at the end of its input be studied? It's refused, because only its
   exit shows that its work is done. Until then, an endless spin looks just like a long backlog. It stays
-  refused for now.
+  refused for now. So is one that leaves behind a process that starts to spin after `--settle` and never stops.
 - Should a run be allowed more time, to see whether a busy thread ever stops? Rule 9 can only be kept
   for startup that some trial sees the end of, or that comes before the program first reads. Longer
   loading in the background looks just like a thread that spins from launch, and is called that.

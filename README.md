@@ -40,8 +40,8 @@ It exits with 0 if every thread sleeps, 1 if any polls or spins, 2 if the trials
 before the program's name.
 
 The program has to read all its input, and exit when that ends. It's run 18 times, or more if it
-waits in stages, with its output discarded. If it wants a device's name, give it /dev/stdin. Its child
-processes are studied too.
+waits in stages, with its output discarded. If it wants a device's name, give it /dev/stdin, which it has
+to open only for reading. Its child processes are studied too.
 
 ## How it works
 
@@ -66,12 +66,16 @@ itself, and the table shows the medians.
 ## What it can't see
 
 - A spin under 0.5 ms, or one that adds less than a third to a thread's work, is reported as sleeping.
+  Sampling takes time too, so with 200 threads a spin of 1 ms can be missed, and a longer one looks shorter.
+- Light polling that stops within `--settle` is reported as sleeping. So is a spin that ends within it, if it
+  only begins once the thread has waited for longer than a gap. A shorter `--settle` makes them undecided.
 - A poll slower than half of `--watch` is undecided, and one slower than all of it may be missed.
 - Whatever a thread does while input is queued, or after it ends, is counted as work. So a thread that
   only ever spins still shows some cost per byte.
 - The pipe holds 64 KiB, so the cost per byte includes one read for each 64 KiB of the recording.
 - Work that's only done when input pauses looks like a spin. So does work that the program batches
-  when it's behind, or that its threads abandon when it exits.
+  when it's behind, or that its threads abandon when it exits. A helper that's fed through another program,
+  as in `cat | helper`, batches its reads in that way, so study it alone.
 - A process that the program leaves behind may finish its work, but is killed if it rests first, or if it was
   busy all through `--settle`. What it had left to do then looks like a spin, so have a script `wait` for it.
 - The survey glances at every fifth of the recording. An endless spin in a shorter stage can fall
@@ -164,5 +168,5 @@ The first three leave out a thread whose costs could be one piece of startup. sr
 conditions. Between those cases, the thresholds are only tested.
 
 **Only tested,** against a simulated helper with known costs and against real programs, are the jobs named
-above, the fitted costs, the place that's named in an explanation, the report's wording, and that no
-process is left running.
+above, the fitted costs, the place that's named in an explanation, the report's wording, which name a
+thread is shown under, and that no process is left running.
