@@ -181,6 +181,7 @@ fn run_follow_up(
   startup: Duration,
 ) -> FollowUp {
   proved require arrival == 0 or opening_arrivals <= arrival < opening_arrivals + survey_arrivals
+  claim if succeeds { trial.run.calls.size == 2 }
 
   var planned = plan_of(recording, settings, survey_arrivals, :gapless)
   gapless = trial.run(recording, planned, settings.patience)
