@@ -10,22 +10,9 @@
   every millisecond for 0.4 s after each read is cleared today. So is one that blocks for 0.1 s and then spins
   for 0.3 s, and that spin is shown as startup. Counting them would also count harmless work that's put off
   until input pauses.
-- Should the survey take longer, to see more? Polling every 0.4 s in the last quarter is cleared today. An
-  endless spin in a tenth of the recording may be called brief, and one in a fiftieth may be cleared.
-- Should a spin that's small beside the work be reported? One of 10 ms after each 30 ms of work is cleared today,
-  since a processor that has rested can slow the work by as much.
 - Should a helper that never exits at the end of its input be studied? It's refused, because only its
   exit shows that its work is done. Until then, an endless spin looks just like a long backlog. It stays
   refused for now. So is one that leaves behind a process that starts to spin after `--settle` and never stops.
-- Should a run be allowed more time, to see whether a busy thread ever stops? Rule 9 can only be kept
-  for startup that some trial sees the end of, or that comes before the program first reads. Longer
-  loading in the background looks just like a thread that spins from launch, and is called that.
-  Nor can it be kept for work that only begins once the middle stall is over.
-- Is undecided right for a long spin in one short stage, when it costs as much in every trial as one
-  piece of startup would? The two can't be told apart, so rule 9 wins, and the exit code is 3.
-- Should a thread that only lives for one stage get a verdict? It has no costs to compare, so it gets no
-  row. If it runs during a watch or seems to spin, the report says so, and the exit code is 3 unless another
-  thread is wasteful.
 
 ## Rules that always hold
 
@@ -39,7 +26,10 @@
 6. When the tool ends, nothing that it started is left running.
 7. A thread that keeps running while it waits for its first byte is never said to sleep.
 8. A thread that was seen to spin endlessly anywhere is never said to spin briefly.
-9. What my program spends on starting up is never called spinning.
+9. What my program spends on starting up is never called spinning, so long as it comes before the first
+   read, or some trial sees the end of it. With the default options, that leaves out background work of
+   more than about 5.5 s from launch, or 3 s from the first bytes, and work that only begins once the middle
+   stall is over.
 
 ## Other rules
 
@@ -53,9 +43,10 @@
   namesakes appeared. Namesakes are shown as `name #2`. The names are those that they had when the input
   ended.
 - A thread gets a row only if it was alive just before the last arrival in every trial, and all through
-  one stall's watch in every round. The rest are summed in one line. If they ran during a watch or a
-  glance, the exit code isn't 0. Exiting counts as running, even for a timer that slept until then. Nor is
-  it 0 if, in every round, the gaps cost them together as much as a brief spin would.
+  one stall's watch in every round. The rest, such as one that lives for one stage, are summed in one line.
+  If they ran during a watch or a glance, the exit code isn't 0. Exiting counts as running, even for a timer
+  that slept until then. Nor is it 0 if, in every round, the gaps cost them together as much as a brief spin
+  would.
 - A wait that fits no habit ranks between polling and a brief spin. So a thread with one is undecided,
   unless it polls or spins endlessly elsewhere.
 - If a thread's worst habit is seen in several places but not in all, the earliest stall is named.
@@ -68,6 +59,10 @@
   it didn't.
 - Startup may rest and then resume after `--settle`. So what seems a spin is undecided if no trial cost
   much more than one that saw the thread finish, unless the drip wasted over twice what the stall did.
+- A long spin in one short stage is undecided if it could be one piece of startup.
+- Runs don't grow to see whether loading ends, and nor does the survey to see more. So what falls between its
+  glances may be cleared, or an endless spin there called brief.
+- A spin that's small beside the work is cleared, since a processor that has rested can slow the work by as much.
 - A thread that both polls and spins briefly is said to poll, and its explanation mentions the spin.
 - When the program exits, the processes that it leaves behind are killed as soon as none of those that lasted
   is running. One that's still running after `--patience` stops the study. One that ran all through `--settle`
