@@ -379,3 +379,8 @@ test "a helper's verdict doesn't depend on whether the program waits for it" (wo
 
   expect finding_of("helper", traits).habit()?.name == way.name
 }
+
+test "work that's batched behind a queue isn't called a spin" {
+  expect finding_of("helper", Traits { per_read: 4ms }).habit() == :sleeps
+  expect finding_of("helper", Traits { per_read: 4ms, is_behind_queue: true }).habit() is none
+}

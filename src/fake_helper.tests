@@ -40,6 +40,8 @@ pub data Traits {
   per_byte: Duration = 0s,
   per_read: Duration = 0s,
   reads_ahead: Bool = false,  // It empties the pipe into its own buffer even while it's busy.
+  // Another program empties the pipe for it, and each read takes all that has piled up.
+  is_behind_queue: Bool = false,
   pipe_size: Size = 4096,
   quits_after: Size? = none,  // This many bytes.
   ignores_end: Bool = false,
@@ -79,6 +81,7 @@ type State {
   now: MonotonicTime,
   backlog: Duration,
   pipe: List<u8> = [],
+  queued_bytes: Size = 0,  // Out of the pipe, and not yet in the backlog.
   has_input_ended: Bool = false,
   idle_for: Duration = 0s,
   waited: Duration = 0s,  // Since launch.
@@ -99,12 +102,18 @@ fn FakeHelper.catch_up(edit self) {
   edit received = @received[@received.size - 1]
   now = Clock.monotonic()
   while not state.has_exited {
-    if not state.pipe.is_empty() and (state.backlog == 0s or @traits.reads_ahead) {
-      state.backlog += @traits.per_read + @traits.per_byte * state.pipe.size
+    is_reading = state.backlog == 0s or @traits.reads_ahead
+    if not state.pipe.is_empty() and (is_reading or @traits.is_behind_queue) {
+      state.queued_bytes += state.pipe.size
       state.idle_for = 0s
       state.loader_started = state.loader_started else state.now
       received.append(replace(edit state.pipe, []))
       state.progress.push(Progress { bytes_read: received.size, time: state.now })
+    }
+
+    if state.queued_bytes > 0 and is_reading {
+      state.backlog += @traits.per_read + @traits.per_byte * state.queued_bytes
+      state.queued_bytes = 0
     }
 
     has_had_enough = @traits.quits_after is some(most) and received.size >= most
