@@ -236,6 +236,8 @@ fn FakeHelper.state(edit self) -> State {
   @copy_state else panic("it hasn't started")
 }
 
+const script_id = 98
+
 pub FakeHelper is Subject {
   fn start(edit self) -> Subject.start {
     now = Clock.monotonic()
@@ -279,11 +281,16 @@ pub FakeHelper is Subject {
       },
     ]
     if @traits.is_wrapped {
-      readings.insert(0, Reading { id: 98, name: "sh", usage: Usage {} })
+      readings.insert(0, Reading { id: script_id, name: "sh", usage: Usage {} })
     }
 
     if state.read_loader(@traits) is some(loader) { readings.push(loader) }
     :ok(readings + state.read_companions(@traits).filter(reading => reading.state is not :exited))
+  }
+
+  // The script keeps the pipe open, even if the helper is behind a queue.
+  fn find_pipe_holders(self, threads: [Int]) -> Subject.find_pipe_holders {
+    :ok(Set.of(threads.filter(id => id == script_id or not @traits.is_behind_queue)))
   }
 
   fn finish(edit self) -> Subject.finish {

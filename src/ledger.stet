@@ -82,7 +82,7 @@ fn Spent.add(edit self, phase: Phase, used: Usage) {
 
 // One thread's history.
 pub type Account {
-  id: Int,
+  pub readonly id: Int,
   pub readonly name: Text,
   pub readonly spent: Spent,
   first_sample: Size,

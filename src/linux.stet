@@ -3,6 +3,7 @@ import error
 import exec
 import net
 import system
+import unix
 import ./procfs
 import ./subject { Ending, Outcome, Subject }
 
@@ -12,6 +13,7 @@ type Running {
 
   // A second read end, which is never read. Peeking at it tells whether input is still queued.
   reader: net.Conn,
+  pipe: procfs.FileId?,  // It's none if the kernel is too old to say.
 
   // The process that adopts the program's orphans, so that they're sampled too. It's none if the
   // program had already exited when that was looked up.
@@ -26,10 +28,14 @@ pub fn LinuxSubject.new(program: Setting, arguments: [Text], shows_errors: Bool)
 
 fn LinuxSubject.launch(self) -> Running {
   procfs.check_support()
+  earlier_files = procfs.open_files(Process.pid())
   (reader, writer) = match Exec.pipe() {
     :ok(reader, writer) => (reader, writer)
     :failed(cause) => fail error.other("can't make a pipe: {cause}")
   }
+
+  new_files = procfs.open_files(Process.pid()).filter(file => not earlier_files.has(file))
+  pipe = new_files.first_where(file => new_files.count(other => other == file) >= 2)
 
   // As a tree, the program and all that it starts are killed however this tool ends. What the
   // program leaves behind may still have input to work through, so that's left to `finish`.
@@ -47,7 +53,7 @@ fn LinuxSubject.launch(self) -> Running {
   }
 
   ancestor = procfs.parent_of(Exec.pid(child))
-  Running { child, writer, reader, ancestor }
+  Running { child, writer, reader, pipe, ancestor }
 }
 
 fn LinuxSubject.current(self) -> read Running { @running else panic("a trial begins with start") }
@@ -97,6 +103,11 @@ pub LinuxSubject is Subject {
   fn read_threads(self) -> Subject.read_threads {
     ancestor = @current().ancestor else return :ok([])
     :ok(procfs.read_descendants(ancestor) catch e { return :failed("{e}") })
+  }
+
+  fn find_pipe_holders(self, threads: [Int]) -> Subject.find_pipe_holders {
+    pipe = @current().pipe else return :ok(Set())
+    :ok(procfs.holders_of(pipe, threads) catch e { return :failed("{e}") })
   }
 
   fn finish(self) -> Subject.finish {

@@ -1,4 +1,4 @@
-// Reads the counters of every thread below a process, from /proc.
+// Reads the counters of every thread below a process, and which files they have open, from /proc.
 import error
 import io
 import system
@@ -53,6 +53,43 @@ pub fn read_descendants(root: Int) -> List<Reading> {
   }
 
   readings
+}
+
+// Both ends of a pipe have the same one.
+pub data FileId { mount: Size, inode: Size }
+
+// Returns those of these living threads whose process has the file open.
+pub fn holders_of(file: FileId, threads: [Int]) -> Set<Int> {
+  var holders = Set<Int>(), checked = Set<Int>()
+  for thread in threads {
+    if checked.has(thread) { continue }
+
+    // A process can be reached by the ID of any of its threads.
+    siblings = threads_of(thread)
+    checked.extend(siblings)
+    if open_files(thread).has(file) { holders.extend(siblings) }
+  }
+
+  holders.intersection(Set.of(threads))
+}
+
+// Returns one for each descriptor. A process with more rights than this one, such as a setuid
+// program, shows none, and nor does any before Linux 5.14.
+pub fn open_files(thread: Int) -> List<FileId> {
+  folder: Path = "/proc/{thread}/task/{thread}/fdinfo"
+  numbers = io.list_names(folder) catch e {
+    if e.reason is not :denied and io.exists(folder) { fail e }
+    return []
+  }
+
+  numbers.filter_map(number => {
+    info = io.read("{folder}/{number}") catch e {
+      if e.reason is not :missing | :denied and io.exists(folder) { fail e }
+      return none
+    }
+
+    some(FileId { mount: try number_field(info, "mnt_id"), inode: try number_field(info, "ino") })
+  })
 }
 
 // The main thread comes first, even if IDs have wrapped around.

@@ -58,3 +58,24 @@ test "a process has exited once all its threads have" {
 
   expect [7, 998, 1001, 50].map(process => has_exited(process)) == [false, false, true, true]
 }
+
+fn open_as(thread: Int, number: Int, file: FileId) {
+  Fs.files["/proc/{thread}/task/{thread}/fdinfo/{number}"] =
+    "pos:\t0\nflags:\t00\nmnt_id:\t{file.mount}\nino:\t{file.inode}\n".into_bytes()
+}
+
+const pipe = FileId { mount: 15, inode: 41 }
+
+test "a process holds a pipe in all its threads, under any number" {
+  open_as(998, 0, FileId { ..pipe, inode: 410 })
+  open_as(998, 12, pipe)
+  open_as(1001, 0, FileId { ..pipe, mount: 16 })
+  expect holders_of(pipe, [998, 999, 1000, 1001, 50]) == Set.of([998, 999, 1000])
+}
+
+test "a process whose files are hidden isn't known to hold any" {
+  open_as(998, 0, pipe)
+  Fs.denied.push("/proc/998/task/998/fdinfo")
+  Fs.files["/proc/1001/task/1001/fdinfo/0"] = copy "pos:\t0\nflags:\t00\nmnt_id:\t15\n".bytes
+  expect holders_of(pipe, [998, 1001]).is_empty()
+}

@@ -118,3 +118,10 @@ test "the survey's pauses after startup are all counted" {
   // The watch, a glance before each of five arrivals, and a rest before all but the first.
   expect study_of(Traits {})[0].survey.times.gaps == 2s + 40ms * 5 + 500ms * 4
 }
+
+test "the survey finds which threads have the pipe open" {
+  is_behind_queue = each(false, true)
+  survey = study_of(Traits { is_wrapped: true, is_behind_queue })[0].survey
+  expected: List<Text> = if is_behind_queue { ["sh"] } else { ["sh", "helper"] }
+  expect survey.pipe_holders.map(label => label.name) == expected
+}

@@ -31,6 +31,9 @@ pub port Subject {
   has_exited() within forever -> ok(Bool) | failed(Text)
   read_threads() within forever -> ok(List<Reading>) | failed(Text)
 
+  // Which of these living threads are in a process that has the pipe open.
+  find_pipe_holders(threads: [Int]) within forever -> ok(Set<Int>) | failed(Text)
+
   // Once the program has exited, kills whatever it left behind.
   finish() within forever -> ok(Outcome) | failed(Text)
 }

@@ -57,6 +57,10 @@ pub data Trial {
   settle: Glance,              // The pause after the opening.
   glances: List<Glance>,
   watched: Watched?,
+
+  // The threads whose process had the pipe open before the last arrival. That's only looked up
+  // after a glance, since the delay would spoil a trial that's meant to have none.
+  pipe_holders: List<Label>,
   outcome: Outcome,
 }
 
@@ -153,6 +157,7 @@ type Recorder {
   watch_start: WatchStart? = none,
   settle: RawGlance? = none,
   glances: List<RawGlance> = [],
+  pipe_holders: Set<Int> = Set(),
 }
 
 pub fn run(recording: [u8], plan: Plan, patience: Duration) -> Trial {
@@ -226,6 +231,7 @@ pub fn run(recording: [u8], plan: Plan, patience: Duration) -> Trial {
     if index == plan.arrivals.size - 1 {
       recorder.sample(:working)
       last_arrival_sample = recorder.ledger.samples
+      if arrival.pauses.last() is some(:glance(_)) { recorder.find_pipe_holders() }
     }
 
     while sent < arrival.end {
@@ -351,6 +357,16 @@ fn Recorder.sample(edit self, phase: Phase) {
   }
 }
 
+fn Recorder.find_pipe_holders(edit self) {
+  now = @ledger.samples
+  living = @ledger.accounts.filter(account => account.lived_through(now, now))
+  match Subject.find_pipe_holders(living.map(account => account.id)) {
+    :ok(holders) => @pipe_holders = holders
+    :failed(reason) => fail TrialError.refused(reason)
+    :timed_out | :canceled | :malformed => fail NoAnswer {}
+  }
+}
+
 // A thread's counters vanish with it, so they're read often while it works off any backlog.
 fn Recorder.sample_until_done(edit self, last_arrival_sample: Size, patience: Duration) {
   deadline = Clock.monotonic() + patience
@@ -442,6 +458,13 @@ fn Recorder.to_trial(self, plan: Plan, last_arrival_sample: Size, outcome: Outco
       }
   }
 
+  // A thread is only said to have had the pipe if it was found to.
+  claim every label in result.pipe_holders {
+    any position, account in @ledger.accounts {
+      @is_label_of(label, position, last_arrival_sample) and @pipe_holders.has(account.id)
+    }
+  }
+
   opening_bytes = plan.opening_end()
   positions = @threads_lasting_until(last_arrival_sample)
   Trial {
@@ -456,6 +479,9 @@ fn Recorder.to_trial(self, plan: Plan, last_arrival_sample: Size, outcome: Outco
     settle: (@settle else panic("every plan settles")).labeled(positions),
     glances: @glances.map(glance => glance.labeled(positions)),
     watched: @watched(positions),
+    pipe_holders: positions.filter_map((label, position) => {
+      if @pipe_holders.has(@ledger.accounts[position].id) { some(label) } else { none }
+    }),
     outcome,
   }
 }
