@@ -384,3 +384,22 @@ test "work that's batched behind a queue isn't called a spin" {
   expect finding_of("helper", Traits { per_read: 4ms }).habit() == :sleeps
   expect finding_of("helper", Traits { per_read: 4ms, is_behind_queue: true }).habit() is none
 }
+
+test "behind a queue, a brief spin is undecided, and any other habit keeps its verdict" (
+  workload: Workload,
+) {
+  way = each(Way.all)
+  traits = Traits {
+    ..workload.with_habit(acted_out(way)),
+    startup: 1ms * (workload.startup_ms / 2),  // So that it ends within --settle.
+    per_read: 100us * workload.per_read_ms,
+    is_behind_queue: true,
+  }
+
+  habit = finding_of("helper", traits).habit()
+  match way {
+    :spins_briefly => expect habit is none
+    :sleeps if traits.per_read > 0s => expect habit is none | some(:sleeps)
+    else => expect habit?.name == way.name
+  }
+}

@@ -35,6 +35,9 @@ pub fn judge_round(round: Round, label: Label, common: [Label]) -> Judgment {
     }
   }
 
+  // Nor is one that's fed through another program.
+  claim if result.habit == :spins_briefly { round.survey.pipe_holders.has(label) }
+
   // It only sleeps if it sleeps at every stall.
   claim if result.habit == :sleeps {
     every place in evidence.everywhere(round, label, common) { judge(place) == :sleeps }
