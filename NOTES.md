@@ -2,10 +2,6 @@
 
 ## Open questions about the spec
 
-- Should a thread that batches its work when it's behind be undecided? Rule 2 isn't kept for it today. In
-  `cat | helper`, a helper that blocks, and takes 4 ms a read, is said to spin for 4 ms. With no gaps, its
-  input piles up and takes fewer reads. Processor time can't tell that from a real spin, so the cure would be
-  to leave every brief spin behind a queue undecided.
 - Is "sleeps" right for a thread that's done before the watch begins, but doesn't spin at once? One that polls
   every millisecond for 0.4 s after each read is cleared today. So is one that blocks for 0.1 s and then spins
   for 0.3 s, and that spin is shown as startup. Counting them would also count harmless work that's put off
@@ -18,7 +14,8 @@
 
 1. Every trial gives my program exactly the same bytes, in the same order.
 2. Work on input that is still queued is never counted as idle spinning. That includes input that the
-   program has read into its own buffers and not yet worked through.
+   program has read into its own buffers and not yet worked through. The limit is batching inside one process:
+   if a process that has the pipe open does less work when it's behind, the difference looks like a spin.
 3. A thread is classified only when repeated trials agree. Every round has to give the same answer, and
    there are at least two rounds. A majority isn't enough.
 4. What my program spends on starting up is kept apart from what it spends on input and on waiting.
@@ -30,6 +27,7 @@
    read, or some trial sees the end of it. With the default options, that leaves out background work of
    more than about 5.5 s from launch, or 3 s from the first bytes, and work that only begins once the middle
    stall is over.
+10. A thread that's fed through another program is never said to spin briefly.
 
 ## Other rules
 
@@ -63,7 +61,8 @@
 - Runs don't grow to see whether loading ends, and nor does the survey to see more. So what falls between its
   glances may be cleared, or an endless spin there called brief.
 - A spin that's small beside the work is cleared, since a processor that has rested can slow the work by as much.
-- A thread that both polls and spins briefly is said to poll, and its explanation mentions the spin.
+- A thread that both polls and spins briefly is said to poll, and its explanation mentions the spin,
+  unless it's fed through another program.
 - When the program exits, the processes that it leaves behind are killed as soon as none of those that lasted
   is running. One that's still running after `--patience` stops the study. One that ran all through `--settle`
   isn't waited for.

@@ -35,6 +35,10 @@ A thread that waits differently in different places gets the worst of its verdic
 then polls, then spins briefly. If it spins endlessly or polls, its explanation says where, as in
 "before the first byte" or "after 32,121 bytes", and its idle figures come from that wait.
 
+A thread whose process doesn't have the replayed pipe open is fed through another program, as in
+`cat | helper`. With no gaps its input piles up and takes fewer reads, so work can look like a brief spin.
+Where it would be said to spin briefly it's undecided, so study it alone.
+
 It exits with 0 if every thread sleeps, 1 if any polls or spins, 2 if the trials couldn't be run and
 3 if it can't tell. `--trials` lists the measurements, and `--help` has the other options, which go
 before the program's name.
@@ -73,9 +77,11 @@ itself, and the table shows the medians.
 - Whatever a thread does while input is queued, or after it ends, is counted as work. So a thread that
   only ever spins still shows some cost per byte.
 - The pipe holds 64 KiB, so the cost per byte includes one read for each 64 KiB of the recording.
-- Work that's only done when input pauses looks like a spin. So does work that the program batches
-  when it's behind, or that its threads abandon when it exits. A helper that's fed through another program,
-  as in `cat | helper`, batches its reads in that way, so study it alone.
+- Work that's only done when input pauses looks like a spin. So does work that threads abandon when the
+  program exits, and batching inside one process, as when a decoder takes all that a reader has queued. A process
+  that has the pipe open is judged in that way in all its threads, even if its input really comes from elsewhere.
+- Who has the pipe open is looked up before the survey's last arrival. If Linux won't say, as for a setuid
+  program or before version 5.14, the process is taken to be fed through another program.
 - A process that the program leaves behind may finish its work, but is killed if it rests first, or if it was
   busy all through `--settle`. What it had left to do then looks like a spin, so have a script `wait` for it.
 - The survey glances at every fifth of the recording. An endless spin in a shorter stage can fall
@@ -135,6 +141,9 @@ to spin if pauses made it cost more. The exception is the idle cost of a thread 
 processor, which is all that it used in the watch. It's only tested that the two trials being compared differ
 only in their pauses, and that the gapless one finishes its work.
 
+A thread is only said to spin briefly if, in every round, the survey found that its process had the pipe open.
+Finding that in /proc is only tested.
+
 **Waste isn't excused.**
 
 - A round keeps as many trials as it ran, and every stall in it is judged.
@@ -159,8 +168,8 @@ find the same habit. A round is sure to find that a thread
   at least half of that time was an extra cost that no work explains;
 - polls, if it woke in both halves of some watch without running that much, using under 5% of a processor
   or at such an extra cost, and did the same or nothing in each of the others;
-- spins briefly, if it did nothing in any watch, didn't run through any glance, and the drip's extra gaps
-  wasted at least 0.5 ms each on average, and added a third to its work;
+- spins briefly, if it has the pipe, did nothing in any watch, didn't run through any glance, and the drip's extra
+  gaps wasted at least 0.5 ms each on average, and added a third to its work;
 - sleeps, if it did nothing in any watch or glance, wasn't busy when `--settle` ended, and the drip's
   extra gaps cost less than 0.5 ms each.
 

@@ -4,13 +4,15 @@ import ./fit { Costs }
 import ./plain
 import ./study { Pace, Round }
 import ./trial { Label, Trial }
-import ./verdict { Habit }
+import ./verdict { Doubt, Habit }
 
 pub data Finding {
   label: Label,
   by_round: List<Habit?>,
   costs: Costs,
   after_bytes: Size?,  // Where it was at its worst, unless it waited in the same way throughout.
+  has_pipe: Bool,
+  doubt: Doubt?,  // If every round had the same one.
 }
 
 pub fn Finding.habit(self) -> Habit? {
@@ -156,18 +158,29 @@ fn finding_for(label: Label, rounds: [Round], common: [Label]) -> Finding {
     every round in rounds { verdict.was_quiet_in_survey(round, label) }
   }
 
+  claim if result.habit() == :spins_briefly {
+    every round in rounds { round.survey.pipe_holders.has(label) }
+  }
+
   claim says_what_is_plain(result, rounds, common)
 
-  var by_round = List<Habit?>(), fits = List<Costs>(), places = List<Size>()
-  for round in rounds {
+  var by_round = List<Habit?>(), fits = List<Costs>(), places = List<Size>(), doubts = List<Doubt>()
+  for index, round in rounds {
+    invariant by_round.size == index and every done in 0..index {
+      by_round[done] == verdict.judge_round(rounds[done], label, common).habit
+    }
+
     judged = verdict.judge_round(round, label, common)
     by_round.push(judged.habit)
     fits.push(fit.costs(round, label, judged.found, judged.is_throughout))
     if not judged.is_throughout { places.push(judged.found.after_bytes) }
+    if judged.doubt is some(doubt) { doubts.push(doubt) }
   }
 
   after_bytes = if places.size == rounds.size { places.first() } else { none }
-  Finding { label, by_round, costs: fit.typical(fits), after_bytes }
+  has_pipe = rounds.all(round => round.has_pipe(label))
+  doubt = doubts.first_where(one => doubts.count(other => other == one) == rounds.size)
+  Finding { label, by_round, costs: fit.typical(fits), after_bytes, has_pipe, doubt }
 }
 
 pub table Conclusion | exit_code: u8 {

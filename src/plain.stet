@@ -20,6 +20,7 @@ pub spec fn has_habit(habit: Habit, round: Round, label: Label, common: [Label])
       and (costs_more_for_waiting or is_settled)
       and every watch in all_watches { watch is :waking | :still }
     :spins_briefly => is_always_still
+      and round.survey.pipe_holders.has(label)
       and gaps_cost_much(round, label, common)
       and costs_more_for_waiting
       and every glance in round.survey.glances { not was_running(glance.at(label)) }

@@ -71,14 +71,18 @@ fn explanation(finding: Finding) -> Text? {
   spin = "stays busy for about {time(costs.spin_ns)} when its input runs out"
   habit = finding.habit() else {
     answers = finding.by_round.map(answer => verdict_name(answer)).join(", ")
-    return "is undecided (by round: {answers}). Try a longer --watch or --settle, or a quieter machine"
+    return match finding.doubt {
+      some(:fed_indirectly) => "is undecided. It {spin}, but it's fed through another program, so that may be work that it batches when it's behind. Study it alone"
+      none =>
+        "is undecided (by round: {answers}). Try a longer --watch or --settle, or a quieter machine"
+    }
   }
 
   match habit {
     :sleeps => none
     :polls => {
       polls = "wakes about every {time(1e9 / costs.wakeups_per_second)} {idle}, using {share}"
-      if costs.spin_ns > 0.0 { "{polls}. It also {spin}" } else { polls }
+      if costs.spin_ns > 0.0 and finding.has_pipe { "{polls}. It also {spin}" } else { polls }
     }
     :spins_endlessly => "keeps running {idle}, using {share}"
     :spins_briefly => "{spin}, and then sleeps"

@@ -140,3 +140,14 @@ test "a poller's explanation mentions a brief spin" {
   expect explanation(finding) is some(words)
     and words.ends_with("It also stays busy for about 5.00 ms when its input runs out")
 }
+
+test "behind a queue, what seems a spin is put down to that" {
+  expect summary_of(study_of(Traits { habit: :spin(5ms), is_behind_queue: true })).contains(
+    "helper is undecided. It stays busy for about 5.00 ms when its input runs out, but it's fed through another program, so that may be work that it batches when it's behind. Study it alone."
+  )
+
+  poller = Traits { habit: :poll(10ms, 30us), per_read: 4ms, is_behind_queue: true }
+  finding = analysis.analyze(study_of(poller)).findings[0]
+  expect finding.costs.spin_ns > 0.0
+  expect explanation(finding) is some(words) and words.ends_with("of a processor")
+}

@@ -199,6 +199,9 @@ fn plan_of(recording: [u8], settings: Settings, count: Size, rhythm: Rhythm) -> 
   Plan(recording.size, opening, settings.settle, count, rhythm)
 }
 
+// If its process doesn't, the thread is fed through another program.
+pub fn Round.has_pipe(self, label: Label) -> Bool { @survey.pipe_holders.has(label) }
+
 // Whether the thread waited as it did in the main stall, wherever it had a whole watch.
 pub fn Round.waits_alike(self, label: Label) -> Bool {
   main = @stall.watch()

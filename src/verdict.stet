@@ -10,11 +10,16 @@ import ./usage { Usage }
 
 pub type Habit = sleeps | polls | spins_endlessly | spins_briefly
 
+// Why a thread is undecided, when its measurements are clear.
+pub type Doubt =
+  | fed_indirectly  // With no gaps its input piles up, so it may just have less to do then.
+
 // What one round says of a thread.
 pub data Judgment {
   habit: Habit?,
   found: Evidence,  // About the wait that was the worst.
   is_throughout: Bool,
+  doubt: Doubt? = none,
 }
 
 pub fn judge_round(round: Round, label: Label, common: [Label]) -> Judgment {
@@ -70,6 +75,8 @@ pub fn judge_round(round: Round, label: Label, common: [Label]) -> Judgment {
 
   if survey_contradicts(worst.habit, round, label) or may_be_startup(round, label, worst.found) {
     Judgment { ..worst, habit: none }
+  } else if worst.habit == :spins_briefly and not round.has_pipe(label) {
+    Judgment { ..worst, habit: none, doubt: :fed_indirectly }
   } else {
     worst
   }

@@ -8,7 +8,7 @@ for _ in $(seq 100); do printf 0123456789; done > recording
 bdn() { "$PROGRAM" -i recording --arrivals 16 --rounds 2 --settle 100ms --watch 200ms "$@"; }
 
 expect_exit 3 bdn bash -c 'cat | python3 -S helper.py work'
-expect_match out '^python3 is undecided.* about [0-9.]+ ms .*fed through another program.* alone'
+expect_match out '^python3 is undecided.* about [0-9.]+ ms .*fed through another program.*Study it alone'
 
 expect_exit 0 bdn python3 -S helper.py work
 expect_match out '^python3 +sleeps '
