@@ -403,3 +403,7 @@ test "behind a queue, a brief spin is undecided, and any other habit keeps its v
     else => expect habit?.name == way.name
   }
 }
+
+test "a helper that polls for a while after each read isn't cleared" {
+  expect finding_of("helper", Traits { habit: :linger(1ms, 10us, 400) }).habit() == :polls
+}

@@ -5,7 +5,11 @@ import ./subject { Outcome, Subject }
 import ./usage { Reading, Usage }
 
 // What it does when it has run out of work.
-pub type Habit = block | poll(period: Duration, cost: Duration) | spin(longest: Duration)
+pub type Habit =
+  | block
+  | poll(period: Duration, cost: Duration)
+  | linger(period: Duration, cost: Duration, times: Size)  // It polls this often, and then blocks.
+  | spin(longest: Duration)
 
 // It has this habit while it has read at least `from` bytes, and fewer than `to`.
 pub data Stage { from: Size, to: Size, habit: Habit }
@@ -147,6 +151,11 @@ fn State.idle(edit self, habit: Habit, time: Duration) {
     :block => if from == 0s { @sleeps += 1 }
     :poll(period, cost) => {
       polls = to / period - from / period
+      @sleeps += polls + if from == 0s { 1 } else { 0 }
+      @cpu += cost * polls
+    }
+    :linger(period, cost, times) => {
+      polls = min(to / period, times) - min(from / period, times)
       @sleeps += polls + if from == 0s { 1 } else { 0 }
       @cpu += cost * polls
     }
