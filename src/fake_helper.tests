@@ -43,7 +43,8 @@ pub data Traits {
   startup: Duration = 0s,
   per_byte: Duration = 0s,
   per_read: Duration = 0s,
-  reads_ahead: Bool = false,  // It empties the pipe into its own buffer even while it's busy.
+  nap_every: Duration = forever,  // It sleeps for an instant after each such stretch of work.
+  reads_ahead: Bool = false,      // It empties the pipe into its own buffer even while it's busy.
   // Another program empties the pipe for it, and each read takes all that has piled up.
   is_behind_queue: Bool = false,
   pipe_size: Size = 4096,
@@ -89,6 +90,7 @@ type State {
   has_input_ended: Bool = false,
   idle_for: Duration = 0s,
   waited: Duration = 0s,  // Since launch.
+  worked: Duration = 0s,
   cpu: Duration = 0s,
   sleeps: Size = 0,
   has_exited: Bool = false,
@@ -129,6 +131,7 @@ fn FakeHelper.catch_up(edit self) {
     } else if state.backlog > 0s {
       work = min(state.backlog, now - state.now)
       state.cpu += work
+      state.worked += work
       state.backlog -= work
       state.now += work
     } else {
@@ -279,7 +282,8 @@ pub FakeHelper is Subject {
     state = @state()
     if state.has_exited { return :ok([]) }
 
-    usage = Usage { cpu_ns: state.cpu.micros() * 1000, sleeps: state.sleeps }
+    naps = state.worked / @traits.nap_every
+    usage = Usage { cpu_ns: state.cpu.micros() * 1000, sleeps: state.sleeps + naps }
     habit = @traits.habit_after(@received[@received.size - 1].size, state.waited)
     var readings: List<Reading> = [
       Reading {

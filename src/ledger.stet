@@ -88,6 +88,7 @@ pub type Account {
   first_sample: Size,
   last_sample_alive: Size?,
   is_name_final: Bool = false,
+  sleeps_before_end: Size = 0,  // Of the input.
 
   // As of its last reading.
   lately_used: Usage = Usage {},
@@ -160,6 +161,9 @@ pub fn Account.lived_through(self, first: Size, last: Size) -> Bool {
   @first_sample <= first and @last_sample_alive is some(sample) and sample >= last
 }
 
+// How often the thread has slept since the input ended.
+pub fn Account.final_sleeps(self) -> Size { @spent.total().sleeps - @sleeps_before_end }
+
 pub type Ledger {
   pub readonly accounts: List<Account>,  // In the order in which the threads were first seen.
   positions: Map<Int, Size>,
@@ -175,8 +179,11 @@ pub type Ledger {
 pub fn Ledger.new() -> Ledger { Ledger { accounts: [], positions: Map(), samples: 0 } }
 
 // Each thread that has been seen keeps the name that it has now.
-pub fn Ledger.make_names_final(edit self) {
-  for edit account in @accounts { account.is_name_final = true }
+pub fn Ledger.note_end_of_input(edit self) {
+  for edit account in @accounts {
+    account.is_name_final = true
+    account.sleeps_before_end = account.spent.total().sleeps
+  }
 }
 
 // Records a sample that was taken at the end of a stretch of `phase`.

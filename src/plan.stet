@@ -6,6 +6,7 @@ pub type ArrivalCount = Int where it >= 16, "must be at least 16"
 pub type Pause =
   | settle(Duration)  // Lets startup finish.
   | gap(Duration)
+  | long_gap(Duration)  // What each thread used in it is kept.
   | stall(wind_down: Duration, watch: Duration)
   | glance(Duration)  // Shows what each thread is doing after another pause.
 

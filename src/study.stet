@@ -3,6 +3,7 @@
 import ./plan { ArrivalCount, Plan, Rhythm, opening_arrivals }
 import ./subject { Ending, Subject }
 import ./trial { Glance, Label, Trial }
+import ./usage { Usage }
 
 pub type RoundCount = Int where it >= 2, "must be at least 2, so that trials can agree"
 
@@ -163,8 +164,12 @@ fn wind_down(settings: Settings, gapless: Trial) -> Duration {
 // The survey has to take less time than the five trials before it. So its glances in the recording
 // are short, and it allows less for a backlog. A false alarm only costs a follow-up.
 fn run_survey(recording: [u8], settings: Settings, startup: Duration, backlog: Duration) -> Trial {
-  var planned = plan_of(recording, settings, survey_arrivals, :gaps(settings.settle + backlog))
+  var planned = plan_of(recording, settings, survey_arrivals, :gapless)
   planned.add_pause(opening_arrivals, :gap(backlog))
+  for index in 1..survey_arrivals {
+    planned.add_pause(opening_arrivals + index, :long_gap(settings.settle + backlog))
+  }
+
   planned.add_pause(0, :settle(startup + settings.settle))
   planned.add_pause(0, :glance(settings.watch))
 
@@ -201,6 +206,20 @@ fn plan_of(recording: [u8], settings: Settings, count: Size, rhythm: Rhythm) -> 
 
 // If its process doesn't, the thread is fed through another program.
 pub fn Round.has_pipe(self, label: Label) -> Bool { @survey.pipe_holders.has(label) }
+
+// What a thread used in each wait of --settle or more between two measured arrivals, if it had been
+// started by then. Those are the main stall, and each of the survey's long gaps with its glance.
+pub fn Round.long_waits(self, label: Label) -> List<Usage> {
+  var waits: List<Usage> = [@stall.spent_by(label).run.idle()]
+  glances = @survey.glances.last_items(@survey.long_gaps.size)
+  for index, gap in @survey.long_gaps {
+    if gap.threads.get(label) is some(look) {
+      waits.push(look.used.plus(glances[index].at(label).used))
+    }
+  }
+
+  waits
+}
 
 // Whether the thread waited as it did in the main stall, wherever it had a whole watch.
 pub fn Round.waits_alike(self, label: Label) -> Bool {

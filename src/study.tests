@@ -125,3 +125,18 @@ test "the survey finds which threads have the pipe open" {
   expected: List<Text> = if is_behind_queue { ["sh"] } else { ["sh", "helper"] }
   expect survey.pipe_holders.map(label => label.name) == expected
 }
+
+test "each long wait is measured by itself" {
+  stage = Stage { from: 1400, to: 1801, habit: :poll(10ms, 10us) }
+  lamp = Companion { name: "lamp", habit: :block, from: 900 }
+  round = study_of(Traits { stages: [stage], companions: [lamp] })[0]
+
+  // Each wait begins with one sleep.
+  expect round.long_waits(Label { name: "helper" }).map(wait => wait.sleeps) == [1, 1, 1, 1, 55]
+  expect round.long_waits(Label { name: "lamp" }).size == 3
+}
+
+test "the wake-ups after the last arrival are counted apart" {
+  survey = study_of(Traits { per_read: 125ms, nap_every: 10ms })[0].survey
+  expect survey.final_sleeps.get(Label { name: "helper" }) == 12
+}

@@ -56,6 +56,10 @@ pub data Trial {
   watch_cpu_ns: Size,          // For all threads, whether or not they lasted.
   settle: Glance,              // The pause after the opening.
   glances: List<Glance>,
+  long_gaps: List<Glance>,
+
+  // How often each thread slept once the last arrival had been taken.
+  final_sleeps: Map<Label, Size>,
   watched: Watched?,
 
   // The threads whose process had the pipe open before the last arrival. That's only looked up
@@ -157,6 +161,7 @@ type Recorder {
   watch_start: WatchStart? = none,
   settle: RawGlance? = none,
   glances: List<RawGlance> = [],
+  long_gaps: List<RawGlance> = [],
   pipe_holders: Set<Int> = Set(),
 }
 
@@ -246,7 +251,7 @@ pub fn run(recording: [u8], plan: Plan, patience: Duration) -> Trial {
 
   // A script may replace itself with its last command, which never waited for input.
   recorder.sample(:working)
-  recorder.ledger.make_names_final()
+  recorder.ledger.note_end_of_input()
   Subject.end_input()
   recorder.sample_until_done(last_arrival_sample, patience)
   recorder.times.run = Clock.monotonic() - recorder.run_started
@@ -264,7 +269,7 @@ spec fn has_settled_after(bytes: Int) -> Bool {
 spec fn samples_in(pause: Pause) -> [(Phase, Duration)] {
   match pause {
     :settle(length) => [(:startup, 0s), (:startup, length)]
-    :gap(length) | :glance(length) => [(:working, 0s), (:gap, length)]
+    :gap(length) | :long_gap(length) | :glance(length) => [(:working, 0s), (:gap, length)]
     :stall(wind_down, watch) => [
       (:working, 0s),
       (:gap, wind_down),
@@ -313,6 +318,12 @@ fn Recorder.pause(edit self, pause: Pause, sent: Size) {
     :gap(length) => {
       @sample(:working)
       @times.gaps += @rest(length, :gap)
+    }
+    :long_gap(length) => {
+      @sample(:working)
+      gap = @glance(length, :gap, sent)
+      @times.gaps += gap.length
+      @long_gaps.push(gap)
     }
     :stall(wind_down, watch) => {
       @sample(:working)
@@ -478,6 +489,10 @@ fn Recorder.to_trial(self, plan: Plan, last_arrival_sample: Size, outcome: Outco
     watch_cpu_ns: @ledger.accounts.sum(account => account.spent.run.watch().cpu_ns),
     settle: (@settle else panic("every plan settles")).labeled(positions),
     glances: @glances.map(glance => glance.labeled(positions)),
+    long_gaps: @long_gaps.map(gap => gap.labeled(positions)),
+    final_sleeps: Map.of_pairs(
+      positions.map((label, position) => (label, @ledger.accounts[position].final_sleeps()))
+    ),
     watched: @watched(positions),
     pipe_holders: positions.filter_map((label, position) => {
       if @pipe_holders.has(@ledger.accounts[position].id) { some(label) } else { none }
