@@ -407,3 +407,48 @@ test "behind a queue, a brief spin is undecided, and any other habit keeps its v
 test "a helper that polls for a while after each read isn't cleared" {
   expect finding_of("helper", Traits { habit: :linger(1ms, 10us, 400) }).habit() == :polls
 }
+
+// It's done polling within --settle.
+type PollCount = Int where 10 <= it <= 400
+type NapCount = Int where 0 <= it <= 30
+
+// The helper naps `naps` times after each read, or that often for each 100 bytes.
+fn napper(naps: NapCount, is_per_byte: Bool, reads_ahead: Bool) -> Traits {
+  if is_per_byte {
+    return Traits { per_byte: 20us * naps, nap_every: 2ms, reads_ahead }
+  }
+
+  Traits { per_read: 2ms * naps, nap_every: 2ms, reads_ahead }
+}
+
+test "ten wake-ups in every long wait are polling, whatever naps the work takes" (
+  times: PollCount,
+  naps: NapCount,
+  is_per_byte: Bool,
+  reads_ahead: Bool,
+) {
+  (period, startup) = (400ms / times, 7ms)
+  traits = Traits { ..napper(naps, is_per_byte, reads_ahead), habit: :linger(period, 10us, times) }
+  finding = finding_of("helper", Traits { ..traits, startup })
+  expect finding.habit() == :polls
+  expect finding.costs.per_second_ns == 0.0 and finding.costs.wakeups_per_second == 0.0
+  expect finding.costs.startup_ns <= 8e6
+
+  expect finding_of("helper", Traits { ..traits, is_behind_queue: true }).habit() is none
+}
+
+type Place = Int where 0 <= it <= 1801
+
+test "naps that go with the work aren't polling, and nor are wake-ups that come once" (
+  place: Place,
+  times: PollCount,
+  naps: NapCount,
+  is_per_byte: Bool,
+  reads_ahead: Bool,
+) {
+  // Each trial has at most one long wait in so short a stage. The main stall is after 951 bytes.
+  from = each(place, 101, 951)
+  once = Stage { from, to: from + 100, habit: :linger(400ms / times, 1us, times) }
+  traits = Traits { ..napper(naps, is_per_byte, reads_ahead), stages: [once] }
+  expect finding_of("helper", traits).habit() == :sleeps
+}

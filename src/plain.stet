@@ -106,3 +106,23 @@ spec fn waste_ns(gapless: Trial, paused: Trial, label: Label, common: [Label]) -
   run = paused.run_of(label)
   max(min(extra_ns(gapless, paused, label, common), run.cpu_ns() - run.working.cpu_ns), 0)
 }
+
+// Whether the thread woke ten times in every long wait, beyond what its input causes. That's taken
+// to be all that it woke after the survey's last arrival, and all that a write costs with no
+// pauses.
+pub spec fn keeps_waking(round: Round, label: Label) -> Bool {
+  from_input = (round.survey.final_sleeps.get(label) else 0)
+    + max(sleeps_per_write(round.burst, label), sleeps_per_write(round.stream, label))
+  sleeps_in(round.stall, label) >= sleeps_in(round.burst, label) + 10
+    and every wait in round.long_waits(label) { wait.sleeps >= from_input + 10 }
+}
+
+spec fn sleeps_in(trial: Trial, label: Label) -> Int {
+  run = trial.run_of(label)
+  run.working.sleeps + run.gap.sleeps + run.early_watch.sleeps + run.late_watch.sleeps
+}
+
+spec fn sleeps_per_write(trial: Trial, label: Label) -> Int {
+  writes = trial.arrivals + (trial.opening_bytes + trial.bytes) / 65_536
+  if writes == 0 { 0 } else { sleeps_in(trial, label) / writes }
+}

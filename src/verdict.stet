@@ -27,6 +27,9 @@ pub fn judge_round(round: Round, label: Label, common: [Label]) -> Judgment {
   // byte, or at any other glance.
   claim if result.habit == :sleeps { was_quiet_in_survey(round, label) }
 
+  // Nor if it woke ten times in every long wait, beyond what its input causes.
+  claim if plain.keeps_waking(round, label) { result.habit != :sleeps }
+
   // A thread that was seen to spin endlessly anywhere isn't said to do anything milder.
   claim if result.habit is some(habit) and habit is not :spins_endlessly {
     every place in evidence.everywhere(round, label, common) { judge(place) != :spins_endlessly }
