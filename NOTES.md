@@ -2,10 +2,8 @@
 
 ## Open questions about the spec
 
-- Is "sleeps" right for a thread that's done before the watch begins, but doesn't spin at once? One that polls
-  every millisecond for 0.4 s after each read is cleared today. So is one that blocks for 0.1 s and then spins
-  for 0.3 s, and that spin is shown as startup. Counting them would also count harmless work that's put off
-  until input pauses.
+- Is "sleeps" right for a thread that blocks for 0.1 s and then spins for 0.3 s? It's cleared today, and that
+  spin is shown as startup. Counting it would also count harmless work that's put off until input pauses.
 - Should a helper that never exits at the end of its input be studied? It's refused, because only its
   exit shows that its work is done. Until then, an endless spin looks just like a long backlog. It stays
   refused for now. So is one that leaves behind a process that starts to spin after `--settle` and never stops.
@@ -28,6 +26,7 @@
    more than about 5.5 s from launch, or 3 s from the first bytes, and work that only begins once the middle
    stall is over.
 10. A thread that's fed through another program is never said to spin briefly.
+11. A thread that wakes ten times in every long wait, beyond what its input causes, is never said to sleep.
 
 ## Other rules
 
@@ -45,6 +44,9 @@
   If they ran during a watch or a glance, the exit code isn't 0. Exiting counts as running, even for a timer
   that slept until then. Nor is it 0 if, in every round, the gaps cost them together as much as a brief spin
   would.
+- Polling for a while ranks as polling, but a thread that also polls through a watch is described by that.
+  It's undecided if it ran all through a glance, or did anything in the second half of a watch without polling
+  through it.
 - A wait that fits no habit ranks between polling and a brief spin. So a thread with one is undecided,
   unless it polls or spins endlessly elsewhere.
 - If a thread's worst habit is seen in several places but not in all, the earliest stall is named.
@@ -62,7 +64,8 @@
   glances may be cleared, or an endless spin there called brief.
 - A spin that's small beside the work is cleared, since a processor that has rested can slow the work by as much.
 - A thread that both polls and spins briefly is said to poll, and its explanation mentions the spin,
-  unless it's fed through another program.
+  unless it's fed through another program. If it only polls for a while, the spin has to cost more than
+  the wake-ups in the gaps do.
 - When the program exits, the processes that it leaves behind are killed as soon as none of those that lasted
   is running. One that's still running after `--patience` stops the study. One that ran all through `--settle`
   isn't waited for.

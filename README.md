@@ -26,7 +26,7 @@ That takes about 40 seconds, and prints something like this:
 | Verdict | With nothing to read, the thread |
 |-|-|
 | sleeps | doesn't run at all |
-| polls | keeps waking up and going back to sleep |
+| polls | keeps waking up and going back to sleep, for good or for a while |
 | spins endlessly | never sleeps, or runs at least 90% of the time |
 | spins briefly | stays busy for a while, and then sleeps |
 | undecided | fits none of those, or the rounds disagreed, or its startup outlasted `--settle` |
@@ -37,7 +37,7 @@ then polls, then spins briefly. If it spins endlessly or polls, its explanation 
 
 A thread whose process doesn't have the replayed pipe open is fed through another program, as in
 `cat | helper`. With no gaps its input piles up and takes fewer reads, so work can look like a brief spin.
-Where it would be said to spin briefly it's undecided, so study it alone.
+Where it would be said to spin briefly, or to poll for a while, it's undecided, so study it alone.
 
 It exits with 0 if every thread sleeps, 1 if any polls or spins, 2 if the trials couldn't be run and
 3 if it can't tell. `--trials` lists the measurements, and `--help` has the other options, which go
@@ -62,6 +62,10 @@ A place that stands out in the survey gets a stall of its own, with a gapless tw
 the middle. The watch before the first byte begins after twice the time that the program took to start
 reading in the other trials, and `--settle`.
 
+The middle stall and the survey's four rests are the *long waits*, each of `--settle` or more. A thread polls for
+a while if it wakes repeatedly in every one, beyond what the same input causes with no pause. Its idle columns
+still come from the watch, so they may be 0.
+
 An empty pipe isn't enough to call a thread idle, since it may have read ahead. So time only counts
 as waiting if the pipe was empty *and* the same input cost that much less with no pauses. Startup is
 measured first, on the opening bytes and for `--settle` afterward. Each round is fitted and judged by
@@ -71,8 +75,14 @@ itself, and the table shows the medians.
 
 - A spin under 0.5 ms, or one that adds less than a third to a thread's work, is reported as sleeping.
   Sampling takes time too, so with 200 threads a spin of 1 ms can be missed, and a longer one looks shorter.
-- Light polling that stops within `--settle` is reported as sleeping. So is a spin that ends within it, if it
-  only begins once the thread has waited for longer than a gap. A shorter `--settle` makes them undecided.
+- Polling for a while is found from ten wake-ups in every long wait. Fewer may be reported as sleeping, and five
+  or fewer always are, as is polling that some long wait lacks, or that's over before a sample can be taken.
+  If it goes on long past `--settle`, it may be undecided until you raise that.
+- In a recording over 64 KiB, the wake-ups that work causes vary from trial to trial, so they're taken from the
+  end of the survey. Polling for a while can then be missed if it adds fewer wake-ups than exiting and the work on
+  64 KiB cause. Naps that stop just before the end of such a recording can be taken for it.
+- A spin that ends within `--settle` is reported as sleeping, if it only begins once the thread has waited for
+  longer than a gap.
 - A poll slower than half of `--watch` is undecided, and one slower than all of it may be missed.
 - Whatever a thread does while input is queued, or after it ends, is counted as work. So a thread that
   only ever spins still shows some cost per byte.
@@ -150,6 +160,10 @@ Finding that in /proc is only tested.
 - A thread that ran, woke or was runnable in any stall's watch is never said to sleep or to spin briefly.
   One that the survey recorded doing so, before the first byte or in a glance, is never said to sleep.
   One that never slept in a glance is never said to spin briefly.
+- A thread is never said to sleep if its stall had ten more wake-ups than the burst, both before the last arrival
+  and in all, and every long wait had ten more than its input causes. That's taken to be the wake-ups after the
+  survey's last arrival or a write's share of the gapless ones, and in a recording over 64 KiB, both together.
+  It's only tested that those are what the input causes, and that each long wait is recorded.
 - A thread that was found to spin endlessly at any stall is never said to do anything milder.
 
 Where the survey looks, and which places get a stall, are only tested.
@@ -168,12 +182,15 @@ find the same habit. A round is sure to find that a thread
   at least half of that time was an extra cost that no work explains;
 - polls, if it woke in both halves of some watch without running that much, using under 5% of a processor
   or at such an extra cost, and did the same or nothing in each of the others;
+- polls, if it has the pipe, had those ten more wake-ups in every long wait, did nothing in any watch and didn't
+  run through any glance;
 - spins briefly, if it has the pipe, did nothing in any watch, didn't run through any glance, and the drip's extra
   gaps wasted at least 0.5 ms each on average, and added a third to its work;
 - sleeps, if it did nothing in any watch or glance, wasn't busy when `--settle` ended, and the drip's
   extra gaps cost less than 0.5 ms each.
 
-The first three leave out a thread whose costs could be one piece of startup. src/plain.stet has the exact
+The last two also need a long wait with fewer than seven wake-ups. A thread whose costs could be one piece of
+startup is left out, unless it sleeps or polls for a while. src/plain.stet has the exact
 conditions. Between those cases, the thresholds are only tested.
 
 **Only tested,** against a simulated helper with known costs and against real programs, are the jobs named

@@ -172,7 +172,7 @@ fn finding_for(label: Label, rounds: [Round], common: [Label]) -> Finding {
 
     judged = verdict.judge_round(round, label, common)
     by_round.push(judged.habit)
-    fits.push(fit.costs(round, label, judged.found, judged.is_throughout))
+    fits.push(fit.costs(round, label, judged.found, judged.is_throughout, judged.wakeups_per_wait))
     if not judged.is_throughout { places.push(judged.found.after_bytes) }
     if judged.doubt is some(doubt) { doubts.push(doubt) }
   }

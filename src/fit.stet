@@ -6,6 +6,7 @@
 // varies. Fitting them all at once would let noise in a large term, such as the work, leak into the
 // small ones that decide the verdict.
 import ./evidence { Evidence }
+import ./long_wait
 import ./plan { opening_arrivals }
 import ./study { Pace, Round }
 import ./trial { Label, Trial }
@@ -18,13 +19,21 @@ pub data Costs {
   per_second_ns: F64,
   wakeups_per_second: F64,
   spin_ns: F64,
+  wakeups_per_wait: F64,  // If it polls for a while, and then sleeps.
 }
 
 // The idle figures come from `found`, which may not be how the thread waits throughout.
-pub fn costs(round: Round, label: Label, found: Evidence, is_throughout: Bool) -> Costs {
+pub fn costs(
+  round: Round,
+  label: Label,
+  found: Evidence,
+  is_throughout: Bool,
+  wakeups_per_wait: Size = 0,
+) -> Costs {
   watch_seconds = found.stall.times.watch.float_seconds()
   per_second_ns = F64(found.steady_ns()) / watch_seconds
-  spin_ns = F64(found.spin_ns())
+  only_polls = wakeups_per_wait > 0 and not long_wait.spins_besides(found, wakeups_per_wait)
+  spin_ns = if only_polls { 0.0 } else { F64(found.spin_ns()) }
 
   (for_bytes, per_arrival_ns) = line_through(
     (F64(round.burst.arrivals), F64(found.slow.gapless.total().cpu_ns)),
@@ -41,10 +50,14 @@ pub fn costs(round: Round, label: Label, found: Evidence, is_throughout: Bool) -
     last_byte_ns = per_arrival_ns + per_byte_ns
     idle_seconds = max(trial.settle.length.float_seconds() - last_byte_ns / 1e9, 0.0)
 
-    waiting = if is_throughout {
-      per_second_ns * idle_seconds + spin_ns
-    } else {
+    waiting = if not is_throughout {
       max(F64(settling_without_startup(round, trial, label).cpu_ns) - last_byte_ns, 0.0)
+    } else if wakeups_per_wait > 0 {
+      // Settling is a long wait too.
+      settling_ns = max(F64(trial.settle.at(label).used.cpu_ns) - last_byte_ns, 0.0)
+      min(settling_ns, F64(long_wait.least(round, label, used => used.cpu_ns)))
+    } else {
+      per_second_ns * idle_seconds + spin_ns
     }
 
     max(F64(trial.spent_by(label).startup.cpu_ns) - opening - waiting, 0.0)
@@ -57,6 +70,7 @@ pub fn costs(round: Round, label: Label, found: Evidence, is_throughout: Bool) -
     per_second_ns,
     wakeups_per_second: F64(found.stall.paused.watch().sleeps) / watch_seconds,
     spin_ns,
+    wakeups_per_wait: F64(wakeups_per_wait),
   }
 }
 
@@ -81,6 +95,9 @@ fn line_through(near: (F64, F64), far: (F64, F64)) -> (F64, F64) {
 // Combines the rounds' fits. A spin counts only if every round found one.
 pub fn typical(rounds: [Costs]) -> Costs {
   spins = rounds.map(fitted => fitted.spin_ns)
+
+  // Polling that lasts about until the middle of the watch may only be seen to end in some.
+  wakeups = rounds.map(fitted => fitted.wakeups_per_wait).filter(count => count > 0.0)
   Costs {
     startup_ns: median(rounds.map(fitted => fitted.startup_ns)),
     per_byte_ns: median(rounds.map(fitted => fitted.per_byte_ns)),
@@ -88,6 +105,7 @@ pub fn typical(rounds: [Costs]) -> Costs {
     per_second_ns: median(rounds.map(fitted => fitted.per_second_ns)),
     wakeups_per_second: median(rounds.map(fitted => fitted.wakeups_per_second)),
     spin_ns: if spins.all(spin => spin > 0.0) { median(spins) } else { 0.0 },
+    wakeups_per_wait: if wakeups.is_empty() { 0.0 } else { median(wakeups) },
   }
 }
 

@@ -16,17 +16,25 @@ pub spec fn has_habit(habit: Habit, round: Round, label: Label, common: [Label])
   is_settled = not startup.was_busy_after_settle(round, label) and gaps_cost_little(round, label)
   match habit {
     :spins_endlessly => all_watches.has(:running) and costs_more_for_waiting
-    :polls => all_watches.has(:waking)
-      and (costs_more_for_waiting or is_settled)
-      and every watch in all_watches { watch is :waking | :still }
+    :polls => (all_watches.has(:waking)
+        and (costs_more_for_waiting or is_settled)
+        and every watch in all_watches { watch is :waking | :still })
+      or (is_always_still
+        and keeps_waking(round, label)
+        and round.survey.pipe_holders.has(label)
+        and every glance in round.survey.glances { not was_running(glance.at(label)) })
     :spins_briefly => is_always_still
       and round.survey.pipe_holders.has(label)
+      and seldom_wakes(round, label)
       and gaps_cost_much(round, label, common)
       and costs_more_for_waiting
       and every glance in round.survey.glances { not was_running(glance.at(label)) }
-    :sleeps => is_always_still and is_settled and every glance in round.survey.glances {
-      glance.at(label).used == Usage {} and not glance.at(label).ended_runnable
-    }
+    :sleeps => is_always_still
+      and is_settled
+      and seldom_wakes(round, label)
+      and every glance in round.survey.glances {
+        glance.at(label).used == Usage {} and not glance.at(label).ended_runnable
+      }
   }
 }
 
@@ -107,14 +115,29 @@ spec fn waste_ns(gapless: Trial, paused: Trial, label: Label, common: [Label]) -
   max(min(extra_ns(gapless, paused, label, common), run.cpu_ns() - run.working.cpu_ns), 0)
 }
 
-// Whether the thread woke ten times in every long wait, beyond what its input causes. That's taken
-// to be all that it woke after the survey's last arrival, and all that a write costs with no
-// pauses.
+// Whether the thread woke ten times in every long wait, beyond what its input causes. The stall has
+// to bear that out, both before its last arrival and in all.
 pub spec fn keeps_waking(round: Round, label: Label) -> Bool {
-  from_input = (round.survey.final_sleeps.get(label) else 0)
-    + max(sleeps_per_write(round.burst, label), sleeps_per_write(round.stream, label))
-  sleeps_in(round.stall, label) >= sleeps_in(round.burst, label) + 10
-    and every wait in round.long_waits(label) { wait.sleeps >= from_input + 10 }
+  extra = sleeps_in(round.stall, label) - sleeps_in(round.burst, label)
+  waits = round.long_waits(label)
+  extra >= 10
+    and extra - final_sleeps(round.stall, label) + final_sleeps(round.burst, label) >= 10
+    and waits.size > 1
+    and every wait in waits { wait.sleeps >= sleeps_from_input(round, label) + 10 }
+}
+
+// What an arrival causes with no pause after it is taken from the end of the survey, or from a
+// write's share of the gapless trials. In a large recording, it's both together.
+pub spec fn sleeps_from_input(round: Round, label: Label) -> Int {
+  at_end = final_sleeps(round.survey, label)
+  per_write = sleeps_per_write(round.stream, label)
+  if pipefuls(round.burst) == 0 { return max(at_end, per_write) }
+  at_end + max(per_write, sleeps_per_write(round.burst, label))
+}
+
+// Whether some long wait had too few wake-ups to be polling.
+spec fn seldom_wakes(round: Round, label: Label) -> Bool {
+  any wait in round.long_waits(label) { wait.sleeps < 7 }
 }
 
 spec fn sleeps_in(trial: Trial, label: Label) -> Int {
@@ -123,6 +146,9 @@ spec fn sleeps_in(trial: Trial, label: Label) -> Int {
 }
 
 spec fn sleeps_per_write(trial: Trial, label: Label) -> Int {
-  writes = trial.arrivals + (trial.opening_bytes + trial.bytes) / 65_536
+  writes = trial.arrivals + pipefuls(trial)
   if writes == 0 { 0 } else { sleeps_in(trial, label) / writes }
 }
+
+spec fn final_sleeps(trial: Trial, label: Label) -> Int { trial.final_sleeps.get(label) else 0 }
+spec fn pipefuls(trial: Trial) -> Int { (trial.opening_bytes + trial.bytes) / 65_536 }

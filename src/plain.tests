@@ -34,3 +34,10 @@ test "loading that a trial sees the end of is one job" {
   expect verdict.judge_round(round, label, [helper, label]).habit is none
   claim startup.does_one_job(round, label)
 }
+
+test "polling for a while is plain, even beside naps" {
+  per_read = each(0s, 125ms)
+  round = study_of(Traits { habit: :linger(30ms, 10us, 12), per_read, nap_every: 10ms })[0]
+  expect verdict.judge_round(round, helper, [helper]).habit == :polls
+  claim has_habit(:polls, round, helper, [helper])
+}

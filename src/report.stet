@@ -69,10 +69,12 @@ fn explanation(finding: Finding) -> Text? {
   }
 
   spin = "stays busy for about {time(costs.spin_ns)} when its input runs out"
+  lingers = costs.wakeups_per_wait > 0.0
+  wakeups = "wakes about {costs.wakeups_per_wait.to_fixed(0)} times in a long wait"
   habit = finding.habit() else {
     answers = finding.by_round.map(answer => verdict_name(answer)).join(", ")
     return match finding.doubt {
-      some(:fed_indirectly) => "is undecided. It {spin}, but it's fed through another program, so that may be work that it batches when it's behind. Study it alone"
+      some(:fed_indirectly) => "is undecided. It {if lingers { wakeups } else { spin }}, but it's fed through another program, so that may be work that it batches when it's behind. Study it alone"
       none =>
         "is undecided (by round: {answers}). Try a longer --watch or --settle, or a quieter machine"
     }
@@ -81,7 +83,12 @@ fn explanation(finding: Finding) -> Text? {
   match habit {
     :sleeps => none
     :polls => {
-      polls = "wakes about every {time(1e9 / costs.wakeups_per_second)} {idle}, using {share}"
+      polls = if lingers {
+        "keeps waking for a while when its input runs out, and then sleeps. It {wakeups}"
+      } else {
+        "wakes about every {time(1e9 / costs.wakeups_per_second)} {idle}, using {share}"
+      }
+
       if costs.spin_ns > 0.0 and finding.has_pipe { "{polls}. It also {spin}" } else { polls }
     }
     :spins_endlessly => "keeps running {idle}, using {share}"

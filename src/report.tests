@@ -151,3 +151,22 @@ test "behind a queue, what seems a spin is put down to that" {
   expect finding.costs.spin_ns > 0.0
   expect explanation(finding) is some(words) and words.ends_with("of a processor")
 }
+
+test "polling for a while is explained, and isn't shown as startup or as a spin" {
+  traits = Traits { habit: :linger(1ms, each(10us, 200us), 400), startup: 1ms }
+  summary = summary_of(study_of(traits))
+  expect row_in(summary) == "helper polls 1.00 ms 0 0 0 0.0"
+  expect summary.contains(
+    "helper keeps waking for a while when its input runs out, and then sleeps. It wakes about 401 times in a long wait.\n"
+  )
+
+  expect summary_of(study_of(Traits { ..traits, is_behind_queue: true })).contains(
+    "helper is undecided. It wakes about 401 times in a long wait, but it's fed through another program"
+  )
+}
+
+test "polling that ends in the watch has its idle figures from there" {
+  summary = summary_of(study_of(Traits { habit: :linger(1ms, 10us, 900), startup: 1ms }))
+  expect row_in(summary) == "helper polls 1.00 ms 0 0 2.00 ms 200.0"
+  expect summary.contains("and then sleeps. It wakes about 901 times in a long wait.")
+}

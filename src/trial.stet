@@ -72,6 +72,13 @@ pub fn Trial.spent_by(self, label: Label) -> Spent {
   @threads.get(label) else panic("only threads that lasted in every trial are compared")
 }
 
+pub fn Trial.final_sleeps_of(self, label: Label) -> Size {
+  @final_sleeps.get(label) else panic("only threads that lasted in every trial are compared")
+}
+
+// How many more writes than arrivals the recording takes.
+pub fn Trial.pipefuls(self) -> Size { (@opening_bytes + @bytes) / pipe_bytes }
+
 // What a thread used after startup, and since launch. For claims, a missing thread used nothing.
 pub spec fn Trial.run_of(self, label: Label) -> Run { @threads.get(label)?.run else Run {} }
 

@@ -1,6 +1,7 @@
 // Decides how a thread waits.
 import ./evidence { Evidence }
 import ./ledger { Run }
+import ./long_wait
 import ./look
 import ./plain { Watch }
 import ./startup
@@ -20,6 +21,7 @@ pub data Judgment {
   found: Evidence,  // About the wait that was the worst.
   is_throughout: Bool,
   doubt: Doubt? = none,
+  wakeups_per_wait: Size = 0,  // If it polls for a while, and then sleeps.
 }
 
 pub fn judge_round(round: Round, label: Label, common: [Label]) -> Judgment {
@@ -76,23 +78,35 @@ pub fn judge_round(round: Round, label: Label, common: [Label]) -> Judgment {
   proof costs_show_in_trials(round, label, common, worst.found)
   proof gaps_show_in_evidence(round, label, common, worst.found)
 
-  if survey_contradicts(worst.habit, round, label) or may_be_startup(round, label, worst.found) {
-    Judgment { ..worst, habit: none }
-  } else if worst.habit == :spins_briefly and not round.has_pipe(label) {
-    Judgment { ..worst, habit: none, doubt: :fed_indirectly }
+  wakeups_per_wait = long_wait.wakeups(round, label, common)
+  lingers = wakeups_per_wait > 0 and severity(worst.habit) < severity(:polls)
+  is_unclear = if lingers {
+    ran_through_a_glance(round, label)
   } else {
-    worst
+    survey_contradicts(worst.habit, round, label) or may_be_startup(round, label, worst.found)
+  }
+
+  if is_unclear { return Judgment { ..worst, habit: none } }
+
+  judged = if lingers { Judgment { ..worst, habit: :polls, wakeups_per_wait } } else { worst }
+  if (lingers or worst.habit == :spins_briefly) and not round.has_pipe(label) {
+    Judgment { ..judged, habit: none, doubt: :fed_indirectly }
+  } else {
+    judged
   }
 }
 
 // The survey waits for longer in all than any stall, so it can see what no stall repeats.
 fn survey_contradicts(habit: Habit?, round: Round, label: Label) -> Bool {
-  glances = round.survey.glances
   match habit {
-    some(:sleeps) => glances.any(glance => not glance.at(label).is_quiet())
-    some(:spins_briefly) => glances.any(glance => glance.at(label).was_busy(percent: 90))
+    some(:sleeps) => round.survey.glances.any(glance => not glance.at(label).is_quiet())
+    some(:spins_briefly) => ran_through_a_glance(round, label)
     else => false
   }
+}
+
+fn ran_through_a_glance(round: Round, label: Label) -> Bool {
+  round.survey.glances.any(glance => glance.at(label).was_busy(percent: 90))
 }
 
 // What the stalls say, before any doubt about startup or the survey.

@@ -15,3 +15,10 @@ expect_exit() {
 expect_match() {
   grep -qE -- "$2" "$1" || { echo "expected /$2/ in $1, but got: $(cat "$1")"; exit 1; }
 }
+
+# python3 may be a wrapper script that takes longer to start than --settle allows.
+use_python_itself() {
+  mkdir bin
+  ln -s "$(python3 -c 'import sys; print(sys.executable)')" bin/python3
+  PATH=$PWD/bin:$PATH
+}

@@ -4,6 +4,7 @@ set -eu
 . "$(dirname "$0")/common.sh"
 
 cp "$(dirname "$0")/after_read.py" helper.py
+use_python_itself
 for _ in $(seq 100); do printf 0123456789; done > recording
 bdn() { "$PROGRAM" -i recording --arrivals 16 --rounds 2 --settle 100ms --watch 200ms "$@"; }
 

@@ -1,0 +1,117 @@
+// Finds what a thread does early in every long wait. That may come too late for a gap to show it,
+// and be over before a watch begins.
+//
+// What's used in a long wait may be work on the input before it. So, as with a spin, it only counts
+// if the same input costs that much less with no pause.
+import ./evidence { Evidence }
+import ./plain
+import ./study { Round }
+import ./trial { Label, Trial }
+import ./usage { Usage }
+import ./verdict
+
+// Ten have to be found, and one or two can slip by before a wait's first sample.
+const fewest_wakeups = 7
+
+// How many times the thread wakes in a long wait before it sleeps, or 0 if too few stand out.
+pub fn wakeups(round: Round, label: Label, common: [Label]) -> Size {
+  claim if plain.keeps_waking(round, label) and verdict.was_always_still(round, label) {
+    result > 0
+  }
+
+  // Wake-ups that come once don't count.
+  claim if result > 0 {
+    every wait in round.long_waits(label) { wait.sleeps >= 7 }
+  }
+
+  if not comes_to_rest(round, label) { return 0 }
+
+  extra = extra_sleeps(round, label)
+  repeated = repeated_extra(round, label, extra, used => used.sleeps)
+
+  // The trials' totals are close to exact, unless the recording takes many writes. Then each write
+  // may or may not find the thread asleep, and the end of the survey is a better guide.
+  noise = max(sleeps_per_write(round.burst, label), 1) * round.burst.pipefuls()
+  handed_over = max(extra - common.sum(other => extra_sleeps(round, other)), 0)
+  by_totals = min(extra - noise - handed_over, repeated)
+  by_ending = min(sleeps_beyond_ending(round, label), extra + noise)
+  count = min(max(by_totals, by_ending), least(round, label, used => used.sleeps))
+  if count < fewest_wakeups { return 0 }
+  if round.stall.watch().at(label).is_quiet() { return count }
+
+  // Only the stall saw the end of it, so it could be one piece of startup that filled the survey.
+  if repeated < fewest_wakeups { 0 } else { max(count, extra) }
+}
+
+// The cost of the cheapest long wait, including any work that was done in it.
+pub fn least(round: Round, label: Label, cost: fn(Usage) -> Size) -> Size {
+  round.long_waits(label).map(wait => cost(wait)).min() else panic("the stall is one")
+}
+
+// Whether it did nothing in the second half of any watch.
+fn comes_to_rest(round: Round, label: Label) -> Bool {
+  claim if verdict.was_always_still(round, label) { result }
+
+  round.stalls().all(stall => stall.spent_by(label).run.late_watch == Usage {})
+}
+
+fn total(trial: Trial, label: Label) -> Usage { trial.spent_by(label).run.total() }
+
+// Samples miss the last moments before an exit, so seeing more of those doesn't count.
+fn extra_sleeps(round: Round, label: Label) -> Int {
+  at_end = round.stall.final_sleeps_of(label) - round.burst.final_sleeps_of(label)
+  total(round.stall, label).sleeps - total(round.burst, label).sleeps - max(at_end, 0)
+}
+
+// What each long wait adds to a cost, given that the stall added `in_stall`. The survey has four,
+// whereas something that's done once adds as much to both, and is taken off with half to spare.
+fn repeated_extra(round: Round, label: Label, in_stall: Int, cost: fn(Usage) -> Size) -> Int {
+  in_survey = cost(total(round.survey, label)) - gapless_survey(round, label, cost)
+  (2 * in_survey - 3 * in_stall) / 5
+}
+
+// The survey has no gapless twin, so this goes by the line through the burst and the stream.
+fn gapless_survey(round: Round, label: Label, cost: fn(Usage) -> Size) -> Size {
+  (few, many) = (round.burst, round.stream)
+  rise = i128(cost(total(many, label)) - cost(total(few, label)))
+  change = rise * (round.survey.arrivals - few.arrivals) / (many.arrivals - few.arrivals)
+  Int(max(cost(total(few, label)) + change, 0))
+}
+
+fn sleeps_per_write(trial: Trial, label: Label) -> Size {
+  total(trial, label).sleeps / (trial.arrivals + trial.pipefuls())
+}
+
+// The survey's last arrival is like its others, but has no pause after it. So this is how many more
+// sleeps the survey's typical long wait had than the work alone would have brought into it.
+fn sleeps_beyond_ending(round: Round, label: Label) -> Int {
+  claim if plain.keeps_waking(round, label) { result >= 10 }
+
+  waits = round.long_waits(label)[1..].map(wait => wait.sleeps).sorted()
+  if waits.is_empty() { return 0 }
+  waits[(waits.size - 1) / 2] - sleeps_at_end(round, label)
+}
+
+fn sleeps_at_end(round: Round, label: Label) -> Size {
+  claim result <= plain.sleeps_from_input(round, label)
+
+  (few, many) = (round.burst, round.stream)
+  seen = round.survey.final_sleeps_of(label)
+
+  // Samples can miss some, but this arrival is larger than any of the stream's.
+  if few.pipefuls() == 0 { return max(seen, sleeps_per_write(many, label)) }
+
+  // The last write may be a short one, so a typical one takes its place.
+  rise = total(many, label).sleeps - total(few, label).sleeps
+  for_short_write = (rise / (many.arrivals - few.arrivals)).clamp(0, seen)
+  seen - for_short_write + max(sleeps_per_write(few, label), sleeps_per_write(many, label))
+}
+
+// Whether the gaps cost over twice what the wake-ups in them explain, at their cost in a long wait,
+// and more than one piece of startup could.
+pub fn spins_besides(found: Evidence, wakeups: Size) -> Bool {
+  drip = found.drip
+  in_gaps = drip.paused.total().sleeps - drip.gapless.total().sleeps
+  found.grows_with_gaps()
+    and i128(drip.waste_ns()) * wakeups > i128(found.stall.waste_ns()) * in_gaps * 2
+}
