@@ -452,3 +452,15 @@ test "naps that go with the work aren't polling, and nor are wake-ups that come 
   traits = Traits { ..napper(naps, is_per_byte, reads_ahead), stages: [once] }
   expect finding_of("helper", traits).habit() == :sleeps
 }
+
+test "a program isn't cleared because the thread that polls for a while has no row" (
+  times: PollCount,
+  naps: NapCount,
+) {
+  habit: fake_helper.Habit = each(:block, :linger(400ms / times, 1us, times))
+  var rounds = study_of(Traits { ..napper(naps, false, false), habit, is_wrapped: true })
+
+  // As when it's behind a queue, and one trial's input ends before a slow wrapper has run it.
+  _ = rounds[0].burst.threads.swap_remove(Label { name: "helper" })
+  expect analyze(rounds).conclusion() == if habit is :block { :all_sleep } else { :inconclusive }
+}
