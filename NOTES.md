@@ -43,7 +43,7 @@
   one stall's watch in every round. The rest, such as one that lives for one stage, are summed in one line.
   If they ran during a watch or a glance, the exit code isn't 0. Exiting counts as running, even for a timer
   that slept until then. Nor is it 0 if, in every round, the gaps cost them together as much as a brief spin
-  would.
+  would, or if one that lasted through a survey polled for a while in each of its long waits.
 - Polling for a while ranks as polling, but a thread that also polls through a watch is described by that.
   It's undecided if it ran all through a glance, or did anything in the second half of a watch without polling
   through it.

@@ -104,7 +104,7 @@ itself, and the table shows the medians.
 - A thread that exits between two samples takes its last stretch with it. So an exit in a watch or a
   glance keeps the program from being cleared, however little the thread did.
 - A brief spin by short-lived threads is found from the kernel's total, which leaves out any process that
-  nobody waits for.
+  nobody waits for. Polling for a while by a new thread in each wait is only found if it costs as much.
 - A brief spin is averaged over the recording, so one in a single stage looks shorter, or is missed.
   One before the first byte is counted as startup.
 - Where a thread is undecided because it's busy for a long time, a stage in which it never stops may be

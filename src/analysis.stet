@@ -1,6 +1,7 @@
 // Turns the rounds' measurements into a finding for each thread.
 import ./evidence
 import ./fit { Costs }
+import ./long_wait
 import ./plain
 import ./study { Pace, Round }
 import ./trial { Label, Trial }
@@ -85,6 +86,7 @@ pub fn analyze(rounds: [Round]) -> Analysis {
       rounds.flat_map(round => Pace.all.map(pace => F64(round.at(pace).cpu_ns_outside(common))))
     ),
     others_ran_while_idle: others_seem_to_spin
+      or rounds.any(round => long_wait.others_seem_to_linger(round, common))
       or rounds.any(round => others_ran(round, common) or others_ran_in_survey(round, common)),
   }
 }

@@ -43,6 +43,17 @@ pub fn wakeups(round: Round, label: Label, common: [Label]) -> Size {
   if repeated < fewest_wakeups { 0 } else { max(count, extra) }
 }
 
+// Whether a thread that has no row seems to do so. Only the survey can tell, so it has to have
+// been there in all its long waits.
+pub fn others_seem_to_linger(round: Round, common: [Label]) -> Bool {
+  round.survey.final_sleeps.any((label, at_end) => {
+    waits = round.surveyed_waits(label)
+    not common.has(label)
+      and waits.size == round.survey.long_gaps.size
+      and waits.all(wait => wait.sleeps - at_end >= fewest_wakeups)
+  })
+}
+
 // The cost of the cheapest long wait, including any work that was done in it.
 pub fn least(round: Round, label: Label, cost: fn(Usage) -> Size) -> Size {
   round.long_waits(label).map(wait => cost(wait)).min() else panic("the stall is one")
@@ -87,7 +98,7 @@ fn sleeps_per_write(trial: Trial, label: Label) -> Size {
 fn sleeps_beyond_ending(round: Round, label: Label) -> Int {
   claim if plain.keeps_waking(round, label) { result >= 10 }
 
-  waits = round.long_waits(label)[1..].map(wait => wait.sleeps).sorted()
+  waits = round.surveyed_waits(label).map(wait => wait.sleeps).sorted()
   if waits.is_empty() { return 0 }
   waits[(waits.size - 1) / 2] - sleeps_at_end(round, label)
 }

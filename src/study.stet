@@ -207,10 +207,15 @@ fn plan_of(recording: [u8], settings: Settings, count: Size, rhythm: Rhythm) -> 
 // If its process doesn't, the thread is fed through another program.
 pub fn Round.has_pipe(self, label: Label) -> Bool { @survey.pipe_holders.has(label) }
 
-// What a thread used in each wait of --settle or more between two measured arrivals, if it had been
-// started by then. Those are the main stall, and each of the survey's long gaps with its glance.
+// What a thread used in each wait of --settle or more between two measured arrivals. The main stall
+// comes first.
 pub fn Round.long_waits(self, label: Label) -> List<Usage> {
-  var waits: List<Usage> = [@stall.spent_by(label).run.idle()]
+  [@stall.spent_by(label).run.idle()] + @surveyed_waits(label)
+}
+
+// Each is a long gap and its glance. Those before the thread was started are left out.
+pub fn Round.surveyed_waits(self, label: Label) -> List<Usage> {
+  var waits = List<Usage>()
   glances = @survey.glances.last_items(@survey.long_gaps.size)
   for index, gap in @survey.long_gaps {
     if gap.threads.get(label) is some(look) {
