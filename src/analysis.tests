@@ -464,3 +464,8 @@ test "a program isn't cleared because the thread that polls for a while has no r
   _ = rounds[0].burst.threads.swap_remove(Label { name: "helper" })
   expect analyze(rounds).conclusion() == if habit is :block { :all_sleep } else { :inconclusive }
 }
+
+test "a spin that begins late is neither cleared nor shown as startup" {
+  finding = finding_of("helper", Traits { habit: :spin_late(100ms, 300ms), startup: 1ms })
+  expect (finding.habit(), finding.costs.startup_ns) == (none, 1e6)
+}

@@ -10,6 +10,7 @@ pub type Habit =
   | poll(period: Duration, cost: Duration)
   | linger(period: Duration, cost: Duration, times: Size)  // It polls this often, and then blocks.
   | spin(longest: Duration)
+  | spin_late(delay: Duration, longest: Duration)  // It blocks before and after.
 
 // It has this habit while it has read at least `from` bytes, and fewer than `to`.
 pub data Stage { from: Size, to: Size, habit: Habit }
@@ -166,6 +167,12 @@ fn State.idle(edit self, habit: Habit, time: Duration) {
       @cpu += min(to, longest) - min(from, longest)
       if from <= longest < to { @sleeps += 1 }
     }
+    :spin_late(delay, longest) => {
+      end = delay + longest
+      @cpu += to.clamp(delay, end) - from.clamp(delay, end)
+      if from == 0s { @sleeps += 1 }
+      if from <= end < to { @sleeps += 1 }
+    }
   }
 
   @idle_for = to
@@ -174,7 +181,11 @@ fn State.idle(edit self, habit: Habit, time: Duration) {
 }
 
 fn State.is_running(self, habit: Habit) -> Bool {
-  @backlog > 0s or (habit is :spin(longest) and @idle_for <= longest)
+  @backlog > 0s or match habit {
+    :spin(longest) => @idle_for <= longest
+    :spin_late(delay, longest) => delay < @idle_for <= delay + longest
+    else => false
+  }
 }
 
 fn State.read_loader(self, traits: Traits) -> Reading? {
