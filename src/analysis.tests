@@ -469,3 +469,42 @@ test "a spin that begins late is neither cleared nor shown as startup" {
   finding = finding_of("helper", Traits { habit: :spin_late(100ms, 300ms), startup: 1ms })
   expect (finding.habit(), finding.costs.startup_ns) == (none, 1e6)
 }
+
+// In milliseconds. The spin begins after the drip's gaps end, and is over within --settle.
+type Delay = Int where 100 <= it <= 440
+type LateSpinTime = Int where 20 <= it <= 360
+
+test "whatever costs 20 ms in every long wait is undecided, and isn't shown as startup" (
+  delay_ms: Delay,
+  spin_ms: LateSpinTime,
+  workload: Workload,
+  is_wrapped: Bool,
+) {
+  habit: fake_helper.Habit = :spin_late(1ms * delay_ms, 1ms * min(spin_ms, 460 - delay_ms))
+  traits = Traits {
+    habit,
+    startup: 10ms * workload.startup_ms,
+    per_byte: 1us * (workload.per_byte_us / 7),  // So that work doesn't dwarf the spin.
+    per_read: 100us * workload.per_read_ms,
+    is_wrapped,
+  }
+
+  finding = finding_of("helper", traits)
+  expect finding.by_round == [none, none]
+  expect (finding.costs.startup_ns / 1e6 - F64(traits.startup.ms())).abs() <= 2.0
+
+  // The program isn't cleared if the thread has no row, either.
+  var rounds = study_of(traits)
+  _ = rounds[0].burst.threads.swap_remove(Label { name: "helper" })
+  expect analyze(rounds).conclusion() == :inconclusive
+}
+
+test "work in every long wait is no such thing, and nor is what's put off once" (
+  workload: Workload,
+  spin_ms: LateSpinTime,
+) {
+  from = each(101, 781, 951)
+  once = Stage { from, to: from + 1, habit: :spin_late(140ms, 1ms * spin_ms) }
+  traits = Traits { ..workload.with_habit(:block), per_read: 100us * workload.per_read_ms }
+  expect finding_of("helper", Traits { ..traits, startup: 0s, stages: [once] }).habit() == :sleeps
+}

@@ -135,6 +135,17 @@ pub spec fn sleeps_from_input(round: Round, label: Label) -> Int {
   at_end + max(per_write, sleeps_per_write(round.burst, label))
 }
 
+// Whether every long wait cost 20 ms or more, and the same input with no pauses bears that out. The
+// stall wasted that much, and a seventh of the work, and the survey three times what the stall did.
+pub spec fn long_waits_cost_much(round: Round, label: Label, common: [Label]) -> Bool {
+  work_ns = max(round.burst.run_of(label).cpu_ns(), round.stream.run_of(label).cpu_ns())
+  in_stall_ns = waste_ns(round.burst, round.stall, label, common)
+  in_stall_ns >= 20_000_000
+    and in_stall_ns * 7 >= work_ns
+    and round.survey.run_of(label).cpu_ns() - work_ns >= 3 * in_stall_ns
+    and every wait in round.long_waits(label) { wait.cpu_ns >= 20_000_000 }
+}
+
 // Whether some long wait had too few wake-ups to be polling.
 spec fn seldom_wakes(round: Round, label: Label) -> Bool {
   any wait in round.long_waits(label) { wait.sleeps < 7 }

@@ -32,6 +32,9 @@ pub fn judge_round(round: Round, label: Label, common: [Label]) -> Judgment {
   // Nor if it woke ten times in every long wait, beyond what its input causes.
   claim if plain.keeps_waking(round, label) { result.habit != :sleeps }
 
+  // Nor if every long wait cost it much, however late in the wait that began.
+  claim if plain.long_waits_cost_much(round, label, common) { result.habit != :sleeps }
+
   // A thread that was seen to spin endlessly anywhere isn't said to do anything milder.
   claim if result.habit is some(habit) and habit is not :spins_endlessly {
     every place in evidence.everywhere(round, label, common) { judge(place) != :spins_endlessly }
