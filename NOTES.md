@@ -2,8 +2,6 @@
 
 ## Open questions about the spec
 
-- Is "sleeps" right for a thread that blocks for 0.1 s and then spins for 0.3 s? It's cleared today, and that
-  spin is shown as startup. Counting it would also count harmless work that's put off until input pauses.
 - Should a helper that never exits at the end of its input be studied? It's refused, because only its
   exit shows that its work is done. Until then, an endless spin looks just like a long backlog. It stays
   refused for now. So is one that leaves behind a process that starts to spin after `--settle` and never stops.
@@ -43,10 +41,13 @@
   one stall's watch in every round. The rest, such as one that lives for one stage, are summed in one line.
   If they ran during a watch or a glance, the exit code isn't 0. Exiting counts as running, even for a timer
   that slept until then. Nor is it 0 if, in every round, the gaps cost them together as much as a brief spin
-  would, or if one that lasted through a survey polled for a while in each of its long waits.
+  would, or if one that lasted through a survey polled for a while or got busy in each of its long waits.
 - Polling for a while ranks as polling, but a thread that also polls through a watch is described by that.
   It's undecided if it ran all through a glance, or did anything in the second half of a watch without polling
   through it.
+- A thread that gets busy late in every long wait keeps its verdict if it also polls or spins briefly.
+- An undecided thread is only said to be fed through another program, or to get busy once its input has paused,
+  if every round found that.
 - A wait that fits no habit ranks between polling and a brief spin. So a thread with one is undecided,
   unless it polls or spins endlessly elsewhere.
 - If a thread's worst habit is seen in several places but not in all, the earliest stall is named.

@@ -29,7 +29,7 @@ That takes about 40 seconds, and prints something like this:
 | polls | keeps waking up and going back to sleep, for good or for a while |
 | spins endlessly | never sleeps, or runs at least 90% of the time |
 | spins briefly | stays busy for a while, and then sleeps |
-| undecided | fits none of those, or the rounds disagreed, or its startup outlasted `--settle` |
+| undecided | fits none of those, or only gets busy once its input has paused, or the rounds disagreed, or its startup outlasted `--settle` |
 
 A thread that waits differently in different places gets the worst of its verdicts: spins endlessly,
 then polls, then spins briefly. If it spins endlessly or polls, its explanation says where, as in
@@ -64,7 +64,9 @@ reading in the other trials, and `--settle`.
 
 The middle stall and the survey's four rests are the *long waits*, each of `--settle` or more. A thread polls for
 a while if it wakes repeatedly in every one, beyond what the same input causes with no pause. Its idle columns
-still come from the watch, so they may be 0.
+still come from the watch, so they may be 0. If every long wait costs processor time that the gaps don't show, that
+may be a spin that begins late, or work that's put off until input pauses, so the thread is undecided. Neither
+kind of waiting is shown as startup.
 
 An empty pipe isn't enough to call a thread idle, since it may have read ahead. So time only counts
 as waiting if the pipe was empty *and* the same input cost that much less with no pauses. Startup is
@@ -81,8 +83,9 @@ itself, and the table shows the medians.
 - In a recording over 64 KiB, the wake-ups that work causes vary from trial to trial, so they're taken from the
   end of the survey. Polling for a while can then be missed if it adds fewer wake-ups than exiting and the work on
   64 KiB cause. Naps that stop just before the end of such a recording can be taken for it.
-- A spin that ends within `--settle` is reported as sleeping, if it only begins once the thread has waited for
-  longer than a gap.
+- A spin that only begins once the thread has waited for longer than a gap is found if every long wait costs 20 ms
+  or more, and a third of the work on a fifth of the recording. Otherwise, if it ends within `--settle`, it may be
+  reported as sleeping, and shown as startup.
 - A poll slower than half of `--watch` is undecided, and one slower than all of it may be missed.
 - Whatever a thread does while input is queued, or after it ends, is counted as work. So a thread that
   only ever spins still shows some cost per byte.
@@ -104,7 +107,8 @@ itself, and the table shows the medians.
 - A thread that exits between two samples takes its last stretch with it. So an exit in a watch or a
   glance keeps the program from being cleared, however little the thread did.
 - A brief spin by short-lived threads is found from the kernel's total, which leaves out any process that
-  nobody waits for. Polling for a while by a new thread in each wait is only found if it costs as much.
+  nobody waits for. If each wait has a new thread, polling for a while is only found if it costs as much, and a
+  spin that begins late isn't.
 - A brief spin is averaged over the recording, so one in a single stage looks shorter, or is missed.
   One before the first byte is counted as startup.
 - Where a thread is undecided because it's busy for a long time, a stage in which it never stops may be
@@ -164,6 +168,8 @@ Finding that in /proc is only tested.
   and in all, and every long wait had ten more than its input causes. That's taken to be the wake-ups after the
   survey's last arrival or a write's share of the gapless ones, and in a recording over 64 KiB, both together.
   It's only tested that those are what the input causes, and that each long wait is recorded.
+- Nor is it if every long wait cost 20 ms, the stall wasted that much and a seventh of the gapless work, and the
+  survey cost three times as much more than that work.
 - A thread that was found to spin endlessly at any stall is never said to do anything milder.
 
 Where the survey looks, and which places get a stall, are only tested.
@@ -187,7 +193,7 @@ find the same habit. A round is sure to find that a thread
 - spins briefly, if it has the pipe, did nothing in any watch, didn't run through any glance, and the drip's extra
   gaps wasted at least 0.5 ms each on average, and added a third to its work;
 - sleeps, if it did nothing in any watch or glance, wasn't busy when `--settle` ended, and the drip's
-  extra gaps cost less than 0.5 ms each.
+  extra gaps cost less than 0.5 ms each, and some long wait cost less than 12 ms or the stall added less than that.
 
 The last two also need a long wait with fewer than seven wake-ups. A thread whose costs could be one piece of
 startup is left out, unless it sleeps or polls for a while. src/plain.stet has the exact

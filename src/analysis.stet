@@ -86,7 +86,7 @@ pub fn analyze(rounds: [Round]) -> Analysis {
       rounds.flat_map(round => Pace.all.map(pace => F64(round.at(pace).cpu_ns_outside(common))))
     ),
     others_ran_while_idle: others_seem_to_spin
-      or rounds.any(round => long_wait.others_seem_to_linger(round, common))
+      or rounds.any(round => long_wait.others_stand_out(round, common))
       or rounds.any(round => others_ran(round, common) or others_ran_in_survey(round, common)),
   }
 }
@@ -174,9 +174,15 @@ fn finding_for(label: Label, rounds: [Round], common: [Label]) -> Finding {
 
     judged = verdict.judge_round(round, label, common)
     by_round.push(judged.habit)
-    fits.push(fit.costs(round, label, judged.found, judged.is_throughout, judged.wakeups_per_wait))
+    fits.push(fit.costs(round, label, judged.found, judged.is_throughout, judged.per_wait))
     if not judged.is_throughout { places.push(judged.found.after_bytes) }
     if judged.doubt is some(doubt) { doubts.push(doubt) }
+  }
+
+  prove every habit: Habit {
+    every index, round in rounds {
+      if plain.has_habit(habit, round, label, common) { by_round[index] == habit }
+    }
   }
 
   after_bytes = if places.size == rounds.size { places.first() } else { none }

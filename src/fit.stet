@@ -6,7 +6,7 @@
 // varies. Fitting them all at once would let noise in a large term, such as the work, leak into the
 // small ones that decide the verdict.
 import ./evidence { Evidence }
-import ./long_wait
+import ./long_wait { LongWait }
 import ./plan { opening_arrivals }
 import ./study { Pace, Round }
 import ./trial { Label, Trial }
@@ -19,7 +19,10 @@ pub data Costs {
   per_second_ns: F64,
   wakeups_per_second: F64,
   spin_ns: F64,
-  wakeups_per_wait: F64,  // If it polls for a while, and then sleeps.
+
+  // What each long wait adds, if the thread then sleeps.
+  wakeups_per_wait: F64,
+  busy_per_wait_ns: F64,
 }
 
 // The idle figures come from `found`, which may not be how the thread waits throughout.
@@ -28,11 +31,11 @@ pub fn costs(
   label: Label,
   found: Evidence,
   is_throughout: Bool,
-  wakeups_per_wait: Size = 0,
+  per_wait: LongWait = LongWait {},
 ) -> Costs {
   watch_seconds = found.stall.times.watch.float_seconds()
   per_second_ns = F64(found.steady_ns()) / watch_seconds
-  only_polls = wakeups_per_wait > 0 and not long_wait.spins_besides(found, wakeups_per_wait)
+  only_polls = per_wait.wakeups > 0 and not long_wait.spins_besides(found, per_wait.wakeups)
   spin_ns = if only_polls { 0.0 } else { F64(found.spin_ns()) }
 
   (for_bytes, per_arrival_ns) = line_through(
@@ -52,7 +55,7 @@ pub fn costs(
 
     waiting = if not is_throughout {
       max(F64(settling_without_startup(round, trial, label).cpu_ns) - last_byte_ns, 0.0)
-    } else if wakeups_per_wait > 0 {
+    } else if per_wait != LongWait {} {
       // Settling is a long wait too.
       settling_ns = max(F64(trial.settle.at(label).used.cpu_ns) - last_byte_ns, 0.0)
       min(settling_ns, F64(long_wait.least(round, label, used => used.cpu_ns)))
@@ -70,7 +73,8 @@ pub fn costs(
     per_second_ns,
     wakeups_per_second: F64(found.stall.paused.watch().sleeps) / watch_seconds,
     spin_ns,
-    wakeups_per_wait: F64(wakeups_per_wait),
+    wakeups_per_wait: F64(per_wait.wakeups),
+    busy_per_wait_ns: F64(per_wait.busy_ns),
   }
 }
 
@@ -106,6 +110,7 @@ pub fn typical(rounds: [Costs]) -> Costs {
     wakeups_per_second: median(rounds.map(fitted => fitted.wakeups_per_second)),
     spin_ns: if spins.all(spin => spin > 0.0) { median(spins) } else { 0.0 },
     wakeups_per_wait: if wakeups.is_empty() { 0.0 } else { median(wakeups) },
+    busy_per_wait_ns: median(rounds.map(fitted => fitted.busy_per_wait_ns)),
   }
 }
 

@@ -69,6 +69,7 @@ test "each cost is the median of its own kind" {
     wakeups_per_second: value + 1.0,
     spin_ns: value + 1.25,
     wakeups_per_wait: value + 1.5,
+    busy_per_wait_ns: value + 1.75,
   })
 
   expect typical(each(fitted, fitted[1..] + fitted[..1], fitted[2..] + fitted[..2])) == fitted[0]

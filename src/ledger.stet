@@ -88,7 +88,7 @@ pub type Account {
   first_sample: Size,
   last_sample_alive: Size?,
   is_name_final: Bool = false,
-  sleeps_before_end: Size = 0,  // Of the input.
+  used_before_end: Usage = Usage {},  // Of the input.
 
   // As of its last reading.
   lately_used: Usage = Usage {},
@@ -161,8 +161,10 @@ pub fn Account.lived_through(self, first: Size, last: Size) -> Bool {
   @first_sample <= first and @last_sample_alive is some(sample) and sample >= last
 }
 
-// How often the thread has slept since the input ended.
-pub fn Account.final_sleeps(self) -> Size { @spent.total().sleeps - @sleeps_before_end }
+// What the thread has used since the input ended.
+pub fn Account.final_usage(self) -> Usage {
+  @spent.total().since(@used_before_end) else panic("an account only grows")
+}
 
 pub type Ledger {
   pub readonly accounts: List<Account>,  // In the order in which the threads were first seen.
@@ -182,7 +184,7 @@ pub fn Ledger.new() -> Ledger { Ledger { accounts: [], positions: Map(), samples
 pub fn Ledger.note_end_of_input(edit self) {
   for edit account in @accounts {
     account.is_name_final = true
-    account.sleeps_before_end = account.spent.total().sleeps
+    account.used_before_end = account.spent.total()
   }
 }
 

@@ -10,8 +10,14 @@ import ./trial { Label, Trial }
 import ./usage { Usage }
 import ./verdict
 
+// What each long wait adds to a thread's costs. Either is 0 if it doesn't stand out.
+pub data LongWait { wakeups: Size = 0, busy_ns: Size = 0 }
+
 // Ten have to be found, and one or two can slip by before a wait's first sample.
 const fewest_wakeups = 7
+
+// 20 ms have to be found, even if the work around them varies.
+const shortest_busy_ns = 12_000_000
 
 // How many times the thread wakes in a long wait before it sleeps, or 0 if too few stand out.
 pub fn wakeups(round: Round, label: Label, common: [Label]) -> Size {
@@ -43,14 +49,40 @@ pub fn wakeups(round: Round, label: Label, common: [Label]) -> Size {
   if repeated < fewest_wakeups { 0 } else { max(count, extra) }
 }
 
-// Whether a thread that has no row seems to do so. Only the survey can tell, so it has to have
+// How long the thread is busy in a long wait before it sleeps, or 0 if that's small beside the
+// work.
+pub fn busy_ns(round: Round, label: Label, common: [Label]) -> Size {
+  claim if plain.long_waits_cost_much(round, label, common)
+      and verdict.was_always_still(round, label) {
+    result > 0
+  }
+
+  claim if result > 0 { not plain.long_waits_cost_little(round, label) }
+
+  if not comes_to_rest(round, label) { return 0 }
+
+  in_stall = Evidence.of(round, label, common).stall.waste_ns()
+  extra = min(in_stall, repeated_extra(round, label, in_stall, used => used.cpu_ns))
+  busy = min(extra, least(round, label, used => used.cpu_ns))
+
+  // As with a brief spin, the survey's four waits together have to add a third to its work.
+  work_ns = gapless_survey(round, label, used => used.cpu_ns)
+  if busy < shortest_busy_ns or extra * 4 * 3 < work_ns { return 0 }
+
+  // If it went on into the watch, only the stall saw all of it.
+  if round.stall.watch().at(label).is_quiet() { busy } else { in_stall }
+}
+
+// Whether a thread that has no row seems to do either. Only the survey can tell, so it has to have
 // been there in all its long waits.
-pub fn others_seem_to_linger(round: Round, common: [Label]) -> Bool {
-  round.survey.final_sleeps.any((label, at_end) => {
+pub fn others_stand_out(round: Round, common: [Label]) -> Bool {
+  round.survey.final_usage.any((label, work) => {
     waits = round.surveyed_waits(label)
+    least_extra_ns = max(shortest_busy_ns, work.cpu_ns / 3)
     not common.has(label)
       and waits.size == round.survey.long_gaps.size
-      and waits.all(wait => wait.sleeps - at_end >= fewest_wakeups)
+      and (waits.all(wait => wait.sleeps - work.sleeps >= fewest_wakeups)
+        or waits.all(wait => wait.cpu_ns - work.cpu_ns >= least_extra_ns))
   })
 }
 
@@ -84,9 +116,10 @@ fn repeated_extra(round: Round, label: Label, in_stall: Int, cost: fn(Usage) -> 
 // The survey has no gapless twin, so this goes by the line through the burst and the stream.
 fn gapless_survey(round: Round, label: Label, cost: fn(Usage) -> Size) -> Size {
   (few, many) = (round.burst, round.stream)
-  rise = i128(cost(total(many, label)) - cost(total(few, label)))
-  change = rise * (round.survey.arrivals - few.arrivals) / (many.arrivals - few.arrivals)
-  Int(max(cost(total(few, label)) + change, 0))
+  (for_few, for_many) = (cost(total(few, label)), cost(total(many, label)))
+  change = i128(for_many - for_few) * (round.survey.arrivals - few.arrivals)
+    / (many.arrivals - few.arrivals)
+  Int((for_few + change).clamp(0, max(for_few, for_many)))
 }
 
 fn sleeps_per_write(trial: Trial, label: Label) -> Size {

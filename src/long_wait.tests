@@ -36,7 +36,7 @@ test "nor does a thread poll because its naps happened to be more in the paused 
 
 fn nap_on_exit(edit trial: Trial) {
   add_sleeps(edit trial, helper, 50)
-  trial.final_sleeps[helper] = 50
+  trial.final_usage[helper] = Usage { sleeps: 50 }
 }
 
 test "wake-ups on exiting don't hide polling" {
@@ -97,4 +97,16 @@ test "but startup that runs on into the pauses isn't taken for one" {
   add_spin(edit round.drip, 200ms)
   add_spin(edit round.stall, 200ms)
   expect not spins_besides(Evidence.of(round, helper, [helper]), 10)
+}
+
+test "a late spin is left alone if it's short, or small beside the work" {
+  busy_in = [(10ms, 0s), (20ms, 40ms), (20ms, 60ms)].map(((spin, per_read)) => {
+    busy_ns(
+      study_of(Traits { habit: :spin_late(200ms, spin), per_read: per_read + 1ms })[0],
+      helper,
+      [helper],
+    )
+  })
+
+  expect busy_in.map(busy => busy > 0) == [false, true, false]
 }

@@ -32,6 +32,7 @@ pub spec fn has_habit(habit: Habit, round: Round, label: Label, common: [Label])
     :sleeps => is_always_still
       and is_settled
       and seldom_wakes(round, label)
+      and long_waits_cost_little(round, label)
       and every glance in round.survey.glances {
         glance.at(label).used == Usage {} and not glance.at(label).ended_runnable
       }
@@ -151,6 +152,12 @@ spec fn seldom_wakes(round: Round, label: Label) -> Bool {
   any wait in round.long_waits(label) { wait.sleeps < 7 }
 }
 
+// Whether some long wait cost under 12 ms, work and all, or the stall added less than that.
+pub spec fn long_waits_cost_little(round: Round, label: Label) -> Bool {
+  round.stall.run_of(label).cpu_ns() - round.burst.run_of(label).cpu_ns() < 12_000_000
+    or any wait in round.long_waits(label) { wait.cpu_ns < 12_000_000 }
+}
+
 spec fn sleeps_in(trial: Trial, label: Label) -> Int {
   run = trial.run_of(label)
   run.working.sleeps + run.gap.sleeps + run.early_watch.sleeps + run.late_watch.sleeps
@@ -161,5 +168,8 @@ spec fn sleeps_per_write(trial: Trial, label: Label) -> Int {
   if writes == 0 { 0 } else { sleeps_in(trial, label) / writes }
 }
 
-spec fn final_sleeps(trial: Trial, label: Label) -> Int { trial.final_sleeps.get(label) else 0 }
+spec fn final_sleeps(trial: Trial, label: Label) -> Int {
+  trial.final_usage.get(label)?.sleeps else 0
+}
+
 spec fn pipefuls(trial: Trial) -> Int { (trial.opening_bytes + trial.bytes) / 65_536 }

@@ -41,3 +41,9 @@ test "polling for a while is plain, even beside naps" {
   expect verdict.judge_round(round, helper, [helper]).habit == :polls
   claim has_habit(:polls, round, helper, [helper])
 }
+
+test "a spin that begins late makes the long waits cost much" {
+  round = study_of(Traits { habit: :spin_late(100ms, each(20ms, 300ms)), per_byte: 5us })[0]
+  expect verdict.judge_round(round, helper, [helper]).habit is none
+  claim long_waits_cost_much(round, helper, [helper])
+}

@@ -75,6 +75,7 @@ fn explanation(finding: Finding) -> Text? {
     answers = finding.by_round.map(answer => verdict_name(answer)).join(", ")
     return match finding.doubt {
       some(:fed_indirectly) => "is undecided. It {if lingers { wakeups } else { spin }}, but it's fed through another program, so that may be work that it batches when it's behind. Study it alone"
+      some(:busy_after_pause) => "is undecided. It gets busy once its input has paused, for about {time(costs.busy_per_wait_ns)}, which may be a spin, or work that it puts off until then"
       none =>
         "is undecided (by round: {answers}). Try a longer --watch or --settle, or a quieter machine"
     }

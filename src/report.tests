@@ -170,3 +170,12 @@ test "polling that ends in the watch has its idle figures from there" {
   expect row_in(summary) == "helper polls 1.00 ms 0 0 2.00 ms 200.0"
   expect summary.contains("and then sleeps. It wakes about 901 times in a long wait.")
 }
+
+test "a spin that begins late is explained, even if it runs into the watch" {
+  summary =
+    summary_of(study_of(Traits { habit: :spin_late(each(100ms, 300ms), 300ms), startup: 1ms }))
+  expect row_in(summary).starts_with("helper undecided 1.00 ms 0 0 ")
+  expect summary.contains(
+    "helper is undecided. It gets busy once its input has paused, for about 300 ms, which may be a spin, or work that it puts off until then.\n"
+  )
+}

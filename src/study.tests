@@ -138,5 +138,5 @@ test "each long wait is measured by itself" {
 
 test "the wake-ups after the last arrival are counted apart" {
   survey = study_of(Traits { per_read: 125ms, nap_every: 10ms })[0].survey
-  expect survey.final_sleeps.get(Label { name: "helper" }) == 12
+  expect survey.final_sleeps_of(Label { name: "helper" }) == 12
 }

@@ -7,6 +7,7 @@ import ./ledger { Ledger, Phase, Run, Spent }
 import ./look { Look }
 import ./plan { Pause, Plan, opening_arrivals }
 import ./subject { Ending, Outcome, Subject }
+import ./usage { Usage }
 
 // Identifies a thread from one trial to the next. `number` tells apart those with the same name.
 pub data Label { name: Text, number: Size = 1 }
@@ -58,8 +59,8 @@ pub data Trial {
   glances: List<Glance>,
   long_gaps: List<Glance>,
 
-  // How often each thread slept once the last arrival had been taken.
-  final_sleeps: Map<Label, Size>,
+  // What each thread used once the last arrival had been taken.
+  final_usage: Map<Label, Usage>,
   watched: Watched?,
 
   // The threads whose process had the pipe open before the last arrival. That's only looked up
@@ -73,7 +74,7 @@ pub fn Trial.spent_by(self, label: Label) -> Spent {
 }
 
 pub fn Trial.final_sleeps_of(self, label: Label) -> Size {
-  @final_sleeps.get(label) else panic("only threads that lasted in every trial are compared")
+  @final_usage.get(label)?.sleeps else panic("only threads that lasted in every trial are compared")
 }
 
 // How many more writes than arrivals the recording takes.
@@ -497,8 +498,8 @@ fn Recorder.to_trial(self, plan: Plan, last_arrival_sample: Size, outcome: Outco
     settle: (@settle else panic("every plan settles")).labeled(positions),
     glances: @glances.map(glance => glance.labeled(positions)),
     long_gaps: @long_gaps.map(gap => gap.labeled(positions)),
-    final_sleeps: Map.of_pairs(
-      positions.map((label, position) => (label, @ledger.accounts[position].final_sleeps()))
+    final_usage: Map.of_pairs(
+      positions.map((label, position) => (label, @ledger.accounts[position].final_usage()))
     ),
     watched: @watched(positions),
     pipe_holders: positions.filter_map((label, position) => {

@@ -1,7 +1,7 @@
 // Decides how a thread waits.
 import ./evidence { Evidence }
 import ./ledger { Run }
-import ./long_wait
+import ./long_wait { LongWait }
 import ./look
 import ./plain { Watch }
 import ./startup
@@ -13,7 +13,8 @@ pub type Habit = sleeps | polls | spins_endlessly | spins_briefly
 
 // Why a thread is undecided, when its measurements are clear.
 pub type Doubt =
-  | fed_indirectly  // With no gaps its input piles up, so it may just have less to do then.
+  | fed_indirectly    // With no gaps its input piles up, so it may just have less to do then.
+  | busy_after_pause  // That may be a spin, or work that it puts off until input pauses.
 
 // What one round says of a thread.
 pub data Judgment {
@@ -21,7 +22,7 @@ pub data Judgment {
   found: Evidence,  // About the wait that was the worst.
   is_throughout: Bool,
   doubt: Doubt? = none,
-  wakeups_per_wait: Size = 0,  // If it polls for a while, and then sleeps.
+  per_wait: LongWait = LongWait {},
 }
 
 pub fn judge_round(round: Round, label: Label, common: [Label]) -> Judgment {
@@ -81,22 +82,34 @@ pub fn judge_round(round: Round, label: Label, common: [Label]) -> Judgment {
   proof costs_show_in_trials(round, label, common, worst.found)
   proof gaps_show_in_evidence(round, label, common, worst.found)
 
-  wakeups_per_wait = long_wait.wakeups(round, label, common)
-  lingers = wakeups_per_wait > 0 and severity(worst.habit) < severity(:polls)
-  is_unclear = if lingers {
-    ran_through_a_glance(round, label)
+  // What a thread does early in a wait only matters if no watch found something as bad.
+  per_wait = if severity(worst.habit) < severity(:polls) {
+    LongWait {
+      wakeups: long_wait.wakeups(round, label, common),
+      busy_ns: long_wait.busy_ns(round, label, common),
+    }
   } else {
-    survey_contradicts(worst.habit, round, label) or may_be_startup(round, label, worst.found)
+    LongWait {}
   }
 
-  if is_unclear { return Judgment { ..worst, habit: none } }
+  (habit, doubt) = weigh(worst, per_wait, round, label)
+  Judgment { ..worst, habit, doubt, per_wait }
+}
 
-  judged = if lingers { Judgment { ..worst, habit: :polls, wakeups_per_wait } } else { worst }
-  if (lingers or worst.habit == :spins_briefly) and not round.has_pipe(label) {
-    Judgment { ..judged, habit: none, doubt: :fed_indirectly }
-  } else {
-    judged
+// What the stalls' verdict comes to, beside the rest of the round.
+fn weigh(worst: Judgment, per_wait: LongWait, round: Round, label: Label) -> (Habit?, Doubt?) {
+  if per_wait.wakeups > 0 {
+    if ran_through_a_glance(round, label) { return (none, none) }
+    return if round.has_pipe(label) { (:polls, none) } else { (none, :fed_indirectly) }
   }
+
+  if per_wait.busy_ns > 0 and worst.found.spin_ns() == 0 { return (none, :busy_after_pause) }
+  if survey_contradicts(worst.habit, round, label) or may_be_startup(round, label, worst.found) {
+    return (none, none)
+  }
+
+  if worst.habit == :spins_briefly and not round.has_pipe(label) { return (none, :fed_indirectly) }
+  (worst.habit, none)
 }
 
 // The survey waits for longer in all than any stall, so it can see what no stall repeats.
