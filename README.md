@@ -195,8 +195,9 @@ find the same habit. A round is sure to find that a thread
 - sleeps, if it did nothing in any watch or glance, wasn't busy when `--settle` ended, and the drip's
   extra gaps cost less than 0.5 ms each, and some long wait cost less than 12 ms or the stall added less than that.
 
-The last two also need a long wait with fewer than seven wake-ups. A thread whose costs could be one piece of
-startup is left out, unless it sleeps or polls for a while. src/plain.stet has the exact
+The last two also need a long wait with fewer than seven wake-ups, or for a recording under 64 KiB, a stall that
+added fewer. A thread whose costs could be one piece of startup is left out, unless it sleeps or polls for a while.
+src/plain.stet has the exact
 conditions. Between those cases, the thresholds are only tested.
 
 **Only tested,** against a simulated helper with known costs and against real programs, are the jobs named

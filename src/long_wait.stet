@@ -25,10 +25,8 @@ pub fn wakeups(round: Round, label: Label, common: [Label]) -> Size {
     result > 0
   }
 
-  // Wake-ups that come once don't count.
-  claim if result > 0 {
-    every wait in round.long_waits(label) { wait.sleeps >= 7 }
-  }
+  // Wake-ups that some long wait lacks don't count, and nor do those that come with no pause.
+  claim if result > 0 { not plain.seldom_wakes(round, label) }
 
   if not comes_to_rest(round, label) { return 0 }
 

@@ -147,9 +147,12 @@ pub spec fn long_waits_cost_much(round: Round, label: Label, common: [Label]) ->
     and every wait in round.long_waits(label) { wait.cpu_ns >= 20_000_000 }
 }
 
-// Whether some long wait had too few wake-ups to be polling.
-spec fn seldom_wakes(round: Round, label: Label) -> Bool {
-  any wait in round.long_waits(label) { wait.sleeps < 7 }
+// Whether some long wait had too few wake-ups to be polling. If the recording fits in the pipe,
+// it's enough that the stall added too few.
+pub spec fn seldom_wakes(round: Round, label: Label) -> Bool {
+  extra = sleeps_in(round.stall, label) - sleeps_in(round.burst, label)
+  (pipefuls(round.burst) == 0 and extra < 7)
+    or any wait in round.long_waits(label) { wait.sleeps < 7 }
 }
 
 // Whether some long wait cost under 12 ms, work and all, or the stall added less than that.

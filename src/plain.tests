@@ -47,3 +47,9 @@ test "a spin that begins late makes the long waits cost much" {
   expect verdict.judge_round(round, helper, [helper]).habit is none
   claim long_waits_cost_much(round, helper, [helper])
 }
+
+test "a helper that only naps plainly sleeps" {
+  round = study_of(Traits { per_read: 125ms, nap_every: 10ms })[0]
+  expect verdict.judge_round(round, helper, [helper]).habit == :sleeps
+  claim has_habit(:sleeps, round, helper, [helper])
+}
