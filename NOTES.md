@@ -43,8 +43,8 @@
   that slept until then. Nor is it 0 if, in every round, the gaps cost them together as much as a brief spin
   would, or if one that lasted through a survey polled for a while or got busy in each of its long waits.
 - Polling for a while ranks as polling, but a thread that also polls through a watch is described by that.
-  It's undecided if it ran all through a glance, or did anything in the second half of a watch without polling
-  through it.
+  It's undecided if it ran all through a glance, or did more than wake once in the second half of a watch
+  without polling through it.
 - A thread that gets busy late in every long wait keeps its verdict if it also polls or spins briefly.
 - An undecided thread is only said to be fed through another program, or to get busy once its input has paused,
   if every round found that.

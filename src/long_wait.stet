@@ -4,6 +4,7 @@
 // What's used in a long wait may be work on the input before it. So, as with a spin, it only counts
 // if the same input costs that much less with no pause.
 import ./evidence { Evidence }
+import ./look
 import ./plain
 import ./study { Round }
 import ./trial { Label, Trial }
@@ -89,11 +90,15 @@ pub fn least(round: Round, label: Label, cost: fn(Usage) -> Size) -> Size {
   round.long_waits(label).map(wait => cost(wait)).min() else panic("the stall is one")
 }
 
-// Whether it did nothing in the second half of any watch.
+// Whether it did nothing in the second half of any watch, except perhaps wake once for a timer.
 fn comes_to_rest(round: Round, label: Label) -> Bool {
   claim if verdict.was_always_still(round, label) { result }
 
-  round.stalls().all(stall => stall.spent_by(label).run.late_watch == Usage {})
+  round.stalls().all(stall => {
+    late = stall.spent_by(label).run.late_watch
+    late == Usage {}
+      or (late.sleeps == 1 and not look.fills(late.cpu_ns, stall.times.watch / 2, percent: 5))
+  })
 }
 
 fn total(trial: Trial, label: Label) -> Usage { trial.spent_by(label).run.total() }

@@ -110,3 +110,12 @@ test "a late spin is left alone if it's short, or small beside the work" {
 
   expect busy_in.map(busy => busy > 0) == [false, true, false]
 }
+
+test "a slow timer doesn't hide polling, but a thread that's busy again hasn't gone to sleep" {
+  var round = copy study_of(Traits { habit: :linger(1ms, 10us, 400) })[0]
+  edit spent = round.stall.threads.get(helper) else panic("it lasted")
+  is_timer = each(false, true)
+  spent.run.late_watch = Usage { cpu_ns: if is_timer { 20_000 } else { 500_000_000 }, sleeps: 1 }
+  habit = verdict.judge_round(round, helper, [helper]).habit
+  expect habit == if is_timer { some(verdict.Habit.polls) } else { none }
+}
