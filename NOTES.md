@@ -5,6 +5,10 @@
 - Should a helper that never exits at the end of its input be studied? It's refused, because only its
   exit shows that its work is done. Until then, an endless spin looks just like a long backlog. It stays
   refused for now. So is one that leaves behind a process that starts to spin after `--settle` and never stops.
+- Is rule 11's limit in a recording over 64 KiB acceptable? There a sleeping Node script's wake-ups vary by hundreds
+  from trial to trial, so what the input causes is estimated with a margin. A thread whose exit, or whose work on
+  64 KiB, wakes it many times can hide about as many more in each long wait. Without the margin, such a script
+  could be undecided.
 
 ## Rules that always hold
 

@@ -77,8 +77,8 @@ itself, and the table shows the medians.
 
 - A spin under 0.5 ms, or one that adds less than a third to a thread's work, is reported as sleeping.
   Sampling takes time too, so with 200 threads a spin of 1 ms can be missed, and a longer one looks shorter.
-- Polling for a while is found from ten wake-ups in every long wait. Fewer may be reported as sleeping, and five
-  or fewer always are, as is polling that some long wait lacks, or that's over before a sample can be taken.
+- Polling for a while is found from ten wake-ups in every long wait. Fewer may be reported as sleeping. So may
+  polling that some long wait lacks, or that's over before a sample can be taken.
   If it goes on long past `--settle`, it may be undecided until you raise that.
 - In a recording over 64 KiB, the wake-ups that work causes vary from trial to trial, so they're taken from the
   end of the survey. Polling for a while can then be missed if it adds fewer wake-ups than exiting and the work on
@@ -168,8 +168,8 @@ Finding that in /proc is only tested.
   and in all, and every long wait had ten more than its input causes. That's taken to be the wake-ups after the
   survey's last arrival or a write's share of the gapless ones, and in a recording over 64 KiB, both together.
   It's only tested that those are what the input causes, and that each long wait is recorded.
-- Nor is it if every long wait cost 20 ms, the stall wasted that much and a seventh of the gapless work, and the
-  survey cost three times as much more than that work.
+- Nor is it said to sleep if every long wait cost 20 ms, the stall wasted that much and a seventh of the gapless work, and the
+  survey cost that work and three times the stall's waste.
 - A thread that was found to spin endlessly at any stall is never said to do anything milder.
 
 Where the survey looks, and which places get a stall, are only tested.
@@ -201,5 +201,6 @@ src/plain.stet has the exact
 conditions. Between those cases, the thresholds are only tested.
 
 **Only tested,** against a simulated helper with known costs and against real programs, are the jobs named
-above, the fitted costs, the place that's named in an explanation, the report's wording, which name a
-thread is shown under, and that no process is left running.
+above, that a thread with no row is noticed if it polls for a while or gets busy late, the fitted costs, the
+place that's named in an explanation, the report's wording, which name a thread is shown under, and that no
+process is left running.
