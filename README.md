@@ -31,13 +31,13 @@ That takes about 40 seconds, and prints something like this:
 | spins briefly | stays busy for a while, and then sleeps |
 | undecided | fits none of those, or only gets busy once its input has paused, or the rounds disagreed, or its startup outlasted `--settle` |
 
-A thread that waits differently in different places gets the worst of its verdicts: spins endlessly,
-then polls, then spins briefly. If it spins endlessly or polls, its explanation says where, as in
-"before the first byte" or "after 32,121 bytes", and its idle figures come from that wait.
+A thread that waits differently in different places gets the worst of its verdicts: spins endlessly, then
+polls, then spins briefly. If it spins endlessly or polls for good, its explanation says where, as in "before
+the first byte" or "after 32,121 bytes", and its idle figures come from that wait.
 
-A thread whose process doesn't have the replayed pipe open is fed through another program, as in
-`cat | helper`. With no gaps its input piles up and takes fewer reads, so work can look like a brief spin.
-Where it would be said to spin briefly, or to poll for a while, it's undecided, so study it alone.
+A thread whose process doesn't have the replayed pipe open is fed through another program, as in `cat |
+helper`. With no gaps its input piles up and takes fewer reads, so work can look like a brief spin. Where it
+would be said to spin briefly, or to poll for a while, it's undecided, so study it alone.
 
 It exits with 0 if every thread sleeps, 1 if any polls or spins, 2 if the trials couldn't be run and
 3 if it can't tell. `--trials` lists the measurements, and `--help` has the other options, which go
@@ -62,11 +62,11 @@ A place that stands out in the survey gets a stall of its own, with a gapless tw
 the middle. The watch before the first byte begins after twice the time that the program took to start
 reading in the other trials, and `--settle`.
 
-The middle stall and the survey's four rests are the *long waits*, each of `--settle` or more. A thread polls for
-a while if it wakes repeatedly in every one, beyond what the same input causes with no pause. Its idle columns
-still come from the watch, so they may be 0. If every long wait costs processor time that the gaps don't show, that
-may be a spin that begins late, or work that's put off until input pauses, so the thread is undecided. Neither
-kind of waiting is shown as startup.
+The middle stall and the survey's last four rests are the *long waits*, each of `--settle` or more. A thread
+polls for a while if it wakes repeatedly in every one, beyond what the same input causes with no pause. Its
+idle columns still come from the watch, so they may be 0. If every long wait costs processor time that the
+gaps don't show, that may be a spin that begins late, or work that's put off until input pauses, so the thread
+is undecided. Neither kind of waiting is shown as startup.
 
 An empty pipe isn't enough to call a thread idle, since it may have read ahead. So time only counts
 as waiting if the pipe was empty *and* the same input cost that much less with no pauses. Startup is
@@ -78,21 +78,22 @@ itself, and the table shows the medians.
 - A spin under 0.5 ms, or one that adds less than a third to a thread's work, is reported as sleeping.
   Sampling takes time too, so with 200 threads a spin of 1 ms can be missed, and a longer one looks shorter.
 - Polling for a while is found from ten wake-ups in every long wait. Fewer may be reported as sleeping. So may
-  polling that some long wait lacks, or that's over before a sample can be taken.
-  If it goes on long past `--settle`, it may be undecided until you raise that.
-- In a recording over 64 KiB, the wake-ups that work causes vary from trial to trial, so they're taken from the
-  end of the survey. Polling for a while can then be missed if it adds fewer wake-ups than exiting and the work on
-  64 KiB cause. Naps that stop just before the end of such a recording can be taken for it.
-- A spin that only begins once the thread has waited for longer than a gap is found if every long wait costs 20 ms
-  or more, and a third of the work on a fifth of the recording. Otherwise, if it ends within `--settle`, it may be
-  reported as sleeping, and shown as startup.
+  polling that some long wait lacks, or that's over before a sample can be taken. If it goes on long past
+  `--settle`, it may be undecided until you raise that.
+- In a recording over 64 KiB, the wake-ups that work causes vary from trial to trial, so they're taken from
+  the end of the survey. Polling for a while can then be missed if it adds fewer wake-ups than exiting and the
+  work on 64 KiB cause. Naps that stop just before the end of such a recording can be taken for it.
+- A spin that only begins once the thread has waited for longer than a gap is found if every long wait costs
+  20 ms or more, and a third of the work on a fifth of the recording. Otherwise, if it ends within `--settle`,
+  it may be reported as sleeping, and shown as startup.
 - A poll slower than half of `--watch` is undecided, and one slower than all of it may be missed.
 - Whatever a thread does while input is queued, or after it ends, is counted as work. So a thread that
   only ever spins still shows some cost per byte.
 - The pipe holds 64 KiB, so the cost per byte includes one read for each 64 KiB of the recording.
-- Work that's only done when input pauses looks like a spin. So does work that threads abandon when the
-  program exits, and batching inside one process, as when a decoder takes all that a reader has queued. A process
-  that has the pipe open is judged in that way in all its threads, even if its input really comes from elsewhere.
+- Work that's only done when input pauses, and begins at once, looks like a spin. So does work that threads
+  abandon when the program exits, and batching inside one process, as when a decoder takes all that a reader
+  has queued. A process that has the pipe open is judged in that way in all its threads, even if its input
+  really comes from elsewhere.
 - Who has the pipe open is looked up before the survey's last arrival. If Linux won't say, as for a setuid
   program or before version 5.14, the process is taken to be fed through another program.
 - A process that the program leaves behind may finish its work, but is killed if it rests first, or if it was
@@ -107,8 +108,8 @@ itself, and the table shows the medians.
 - A thread that exits between two samples takes its last stretch with it. So an exit in a watch or a
   glance keeps the program from being cleared, however little the thread did.
 - A brief spin by short-lived threads is found from the kernel's total, which leaves out any process that
-  nobody waits for. If each wait has a new thread, polling for a while is only found if it costs as much, and a
-  spin that begins late isn't.
+  nobody waits for. If each wait has a new thread, polling for a while is only found if it costs as much, and
+  a spin that begins late isn't.
 - A brief spin is averaged over the recording, so one in a single stage looks shorter, or is missed.
   One before the first byte is counted as startup.
 - Where a thread is undecided because it's busy for a long time, a stage in which it never stops may be
@@ -164,12 +165,13 @@ Finding that in /proc is only tested.
 - A thread that ran, woke or was runnable in any stall's watch is never said to sleep or to spin briefly.
   One that the survey recorded doing so, before the first byte or in a glance, is never said to sleep.
   One that never slept in a glance is never said to spin briefly.
-- A thread is never said to sleep if its stall had ten more wake-ups than the burst, both before the last arrival
-  and in all, and every long wait had ten more than its input causes. That's taken to be the wake-ups after the
-  survey's last arrival or a write's share of the gapless ones, and in a recording over 64 KiB, both together.
-  It's only tested that those are what the input causes, and that each long wait is recorded.
-- Nor is it said to sleep if every long wait cost 20 ms, the stall wasted that much and a seventh of the gapless work, and the
-  survey cost that work and three times the stall's waste.
+- A thread that was there for the survey's rests is never said to sleep if its stall had ten more wake-ups
+  than the burst, both before the last arrival and in all, and every long wait had ten more than its input
+  causes. That's taken to be the larger of the wake-ups after the survey's last arrival and a write's share of
+  the gapless ones, and in a recording over 64 KiB, both together. It's only tested that those are what the
+  input causes, and that each long wait is recorded.
+- Nor is a thread said to sleep if every long wait cost 20 ms, the stall wasted that much and a seventh of the
+  gapless work, and the survey cost that work and three times the stall's waste.
 - A thread that was found to spin endlessly at any stall is never said to do anything milder.
 
 Where the survey looks, and which places get a stall, are only tested.
@@ -188,17 +190,16 @@ find the same habit. A round is sure to find that a thread
   at least half of that time was an extra cost that no work explains;
 - polls, if it woke in both halves of some watch without running that much, using under 5% of a processor
   or at such an extra cost, and did the same or nothing in each of the others;
-- polls, if it has the pipe, had those ten more wake-ups in every long wait, did nothing in any watch and didn't
-  run through any glance;
-- spins briefly, if it has the pipe, did nothing in any watch, didn't run through any glance, and the drip's extra
-  gaps wasted at least 0.5 ms each on average, and added a third to its work;
-- sleeps, if it did nothing in any watch or glance, wasn't busy when `--settle` ended, and the drip's
-  extra gaps cost less than 0.5 ms each, and some long wait cost less than 12 ms or the stall added less than that.
+- polls, if it has the pipe, had those ten more wake-ups in every long wait, did nothing in any watch and
+  didn't run through any glance;
+- spins briefly, if it has the pipe, did nothing in any watch, didn't run through any glance, and the drip's
+  extra gaps wasted at least 0.5 ms each on average, and added a third to its work;
+- sleeps, if it did nothing in any watch or glance, wasn't busy when `--settle` ended, and the drip's extra
+  gaps cost less than 0.5 ms each, and some long wait cost less than 12 ms or the stall added less than that.
 
-The last two also need a long wait with fewer than seven wake-ups, or for a recording under 64 KiB, a stall that
-added fewer. A thread whose costs could be one piece of startup is left out, unless it sleeps or polls for a while.
-src/plain.stet has the exact
-conditions. Between those cases, the thresholds are only tested.
+The last two also need a long wait with fewer than seven wake-ups, or for a recording under 64 KiB, a stall
+that added fewer. A thread whose costs could be one piece of startup is left out, unless it sleeps or polls
+for a while. src/plain.stet has the exact conditions. Between those cases, the thresholds are only tested.
 
 **Only tested,** against a simulated helper with known costs and against real programs, are the jobs named
 above, that a thread with no row is noticed if it polls for a while or gets busy late, the fitted costs, the
